@@ -1,0 +1,22 @@
+# Notes
+
+## Open questions about the spec
+- **Can a claim have several verdicts at once,** say from different organizations? The spec speaks
+  of the verdict that is "current", so a claim has at most one here.
+- **Who counts as a fact-checker?** The spec doesn't say. Here it's whoever has a token from the
+  operator, and any of them may correct or retract any verdict. Anyone who can connect may subscribe.
+- **May a retracted claim get a new verdict?** Here it may, if the request names the retraction.
+  Otherwise a publish that was sent again after a lost reply could bring back a retracted verdict.
+- **How long is history kept?** Any cursor has to work, so no event is ever removed.
+
+## Rules that must always hold
+1. When I resume from my cursor, I get every later event once, in the order that everyone gets them,
+   even after a restart. If the server can't do that, it refuses my cursor.
+2. I'm told that a verdict is withdrawn before I'm given another on the same claim, wherever my
+   connection drops.
+3. My correction or retraction is accepted only if the verdict that I named is still current, so
+   two editors can't both win.
+4. An event that was confirmed to me, or sent to a subscriber, is never lost or changed. A
+   correction is saved whole or not at all.
+5. Only a fact-checker can change what newsrooms show, and every verdict has a source.
+6. Somebody else's slow connection doesn't hold up mine.
