@@ -1,0 +1,40 @@
+// What the history is made of. Each type's limits are tested as a request is read.
+import unicode
+
+pub const max_claim_size = 256
+
+// The fact-checkers' name for a claim, such as a slug or a URL. Two spellings are two claims.
+pub type ClaimId = Text
+  where 1 <= it.size <= max_claim_size and it.bytes.all(byte => byte is '!'..='~'),
+    "must be 1 to 256 visible ASCII characters"
+
+pub type Words = Text where not unicode.trim(it).is_empty(), "can't be blank"
+pub type Sources = List<Words> where not it.is_empty(), "needs at least one source"
+
+pub data Verdict { statement: Words, rating: Words, explanation: Text = "", sources: Sources }
+
+// Events are numbered from 1, with no gaps.
+pub type Position = Int where it >= 1
+
+// An event's id is also the cursor after it, and the name of the verdict that it carries. A
+// position alone wouldn't do: after a restore from a backup, it's given again to another event, and
+// a subscriber that came back with it would miss events without knowing. So it has a random tag.
+pub data EventId { position: Position, tag: u32 }
+
+pub EventId is Shown, FromText {
+  misfit = "must be an event's id"
+
+  fn text(self) -> Text { "{@position}-{@tag.hex(8)}" }
+
+  fn read(text: Str) -> EventId? {
+    (number, tag) = text.cut('-')
+    position = try Position.of(try number.parse_digits(10))
+    id = EventId { position, tag: try u32.of(try (try tag).parse_digits(16)) }
+    if "{id}" == text { id } else { none }
+  }
+}
+
+// What the server adds to each event of a change.
+pub data Stamp { at: Moment, tag: u32 }
+
+pub data Event { claim_id: ClaimId, stamp: Stamp, verdict: Verdict }
