@@ -16,6 +16,25 @@ pub fn ask(connection: Str, request: Str) -> Text {
   exchange(connection, "{request}\n", 10s).join("\n")
 }
 
+// Returns the lines that have arrived since the last call.
+pub fn receive(connection: Str) -> List<Text> { exchange(connection, "", 1s) }
+
+// Subscribes, from the start if `cursor` is empty, and returns the lines that arrive.
+pub fn subscribe(connection: Str, cursor: Str = "") -> List<Text> {
+  exchange(connection, "{subscription(cursor)}\n", 1s)
+}
+
+pub fn subscription(cursor: Str) -> Text {
+  request = json.object().put("type", "subscribe")
+  if cursor.is_empty() { request.finish() } else { request.put("cursor", cursor).finish() }
+}
+
+pub fn events(lines: [Text]) -> List<Text> { lines.filter(line => kind(line) != "caught_up") }
+
+pub fn ids(lines: [Text]) -> List<Text> { events(lines).map(line => field(line, "id")) }
+
+pub fn kinds(lines: [Text]) -> List<Text> { lines.map(line => kind(line)) }
+
 // Returns a message's field, or "" if it has none or isn't one message.
 pub fn field(message: Str, name: Str) -> Text {
   document = json.parse(message) catch _ { return "" }

@@ -38,3 +38,15 @@ pub EventId is Shown, FromText {
 pub data Stamp { at: Moment, tag: u32 }
 
 pub data Event { claim_id: ClaimId, stamp: Stamp, verdict: Verdict }
+
+// Roughly how many bytes the event takes, in memory or on the wire.
+pub fn Event.weight(self) -> Int { 128 + @claim_id.size + @verdict.weight() }
+
+fn Verdict.weight(self) -> Int {
+  @statement.size + @rating.size + @explanation.size + @sources.sum(source => source.size + 32)
+}
+
+// An event, and its place in the history.
+pub data Entry { position: Position, event: Event }
+
+pub fn Entry.id(self) -> EventId { EventId { position: @position, tag: @event.stamp.tag } }

@@ -1,6 +1,7 @@
 // These tests run the real main on a simulated network, disk and clock.
-import server/scenarios { power_loss, set_disk_fault, start, write_bytes }
-import ./client { accept, ask, kind, publish }
+import tasks
+import server/scenarios { power_loss, set_disk_fault, start, wait, write_bytes }
+import ./client { accept, ask, events, field, ids, kind, kinds, publish, receive, subscribe }
 
 with scenarios
 
@@ -33,5 +34,78 @@ test "a bad line closes the connection, and the lines after it aren't run" {
     expect kind(reply.bytes().utf8_lossy()) == bad.1
     expect reply.is_closed()
     expect accept("ann", publish("crime", "false")).starts_with("1-")
+  })
+}
+
+// ## Subscribing
+
+test "a subscriber gets the history, and then live events" {
+  with_server(() => {
+    first = accept("ann", publish("crime", "false"))
+    lines = subscribe("news")
+    expect kinds(lines) == ["verdict", "caught_up"]
+    expect field(lines[0], "at").starts_with("2027-03-01T09:0")
+    expect lines[0]
+      == `{"type":"verdict","id":"ID","claim":"crime","at":"AT","verdict":VERDICT}`
+        .replace("VERDICT", client.verdict("false"))
+        .replace("ID", first)
+        .replace("AT", field(lines[0], "at"))
+
+    second = accept("ann", publish("taxes", "true"))
+    expect ids(receive("news")) == [second]
+  })
+}
+
+test "every cursor resumes with just the later events, after a restart too" {
+  with_server(() => {
+    for i in 0..4 { _ = accept("ann", publish("claim-{i}", "false")) }
+    all = events(subscribe("first"))
+    expect all.size == 4
+
+    power_loss()
+    start([])
+    for i, event in all {
+      expect events(subscribe("news-{i}", field(event, "id"))) == all[i + 1..]
+    }
+  })
+}
+
+test "a cursor from another history is refused" {
+  with_server(() => {
+    expect accept("ann", publish("crime", "false")) != "1-00000000"
+    cursor = each("1-00000000", "2-00000000", "9223372036854775807-00000000")
+    reply = write_bytes("news", "{client.subscription(cursor)}\n", 1s)
+    expect kind(reply.bytes().utf8_lossy()) == "unknown_cursor"
+    expect reply.is_closed()
+  })
+}
+
+test "a subscriber that joins while events are published misses none" {
+  with_server(() => {
+    simulate(only: [], () => {
+      (published, early) = tasks.all(
+        () => tasks.map_index(3, i => accept("editor-{i}", publish("claim-{i}", "false"))),
+        () => subscribe("news"),
+      )
+      expect ids(early + receive("news")) == published.sorted()
+    })
+  })
+}
+
+test "a quiet subscription gets heartbeats, and outlasts the idle timeout" {
+  with_server(() => {
+    expect kinds(subscribe("news")) == ["caught_up"]
+    wait(7m)
+    expect kinds(receive("news")) == List.filled(28, "caught_up")
+    id = accept("ann", publish("crime", "false"))
+    expect ids(receive("news")) == [id]
+  })
+}
+
+test "a subscriber can't send requests" {
+  with_server(() => {
+    _ = subscribe("news")
+    expect kind(ask("news", publish("crime", "false"))) == "bad_request"
+    expect ids(subscribe("other")) == []
   })
 }

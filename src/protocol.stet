@@ -1,40 +1,53 @@
 // The messages on the wire. Each is one line of JSON, whose "type" says what it is. README.md
 // describes them for a client's author.
 import json { Json }
-import ./events { ClaimId, EventId, Verdict }
+import ./events { ClaimId, Entry, Event, EventId, Verdict }
 
 pub const max_request_size = 64 << 10
 
 // ## From a client
 
-pub type Request = publish(Publish)
+pub type Request = publish(Publish) | subscribe(Subscribe)
 pub Request is Json { tag = :member("type") }
 
 pub data Publish { claim_id: ClaimId, verdict: Verdict }
 pub Publish is Json { claim_id as "claim" }
+
+// With no cursor, it starts from the first event.
+pub data Subscribe { cursor: EventId? = none }
 
 // An unknown field is an error, so that a misspelled one isn't taken as left out.
 pub fn parse(line: [u8]) -> Request fails json.Error { json.decode_strict<Request>(line) }
 
 // ## From the server
 
-pub type Message = accepted(Accepted) | error(Problem)
+pub type Message = accepted(Accepted) | verdict(VerdictEvent) | caught_up | error(Problem)
 pub Message is Json { tag = :member("type") }
 
 pub data Accepted { id: EventId }
+
+pub data VerdictEvent { id: EventId, claim_id: ClaimId, at: Moment, verdict: Verdict }
+pub VerdictEvent is Json { claim_id as "claim" }
+
 pub data Problem { code: Code, message: Text }
 
-pub table Code    | explanation: Str                             | ends_connection: Bool {
-  bad_request     | "that isn't a valid request"                 | true
-  too_long        | "a request may have at most 65536 bytes"     | true
-  unavailable     | "nothing was done, so try again later"       | false
-  outcome_unknown | "the change may or may not have been saved"  | false
-  full            | "the server has no room for this connection" | true
-  idle            | "the connection was silent for too long"     | true
-  shutting_down   | "the server is shutting down"                | true
+pub table Code    | explanation: Str                               | ends_connection: Bool {
+  bad_request     | "that isn't a valid request"                   | true
+  too_long        | "a request may have at most 65536 bytes"       | true
+  unknown_cursor  | "this server never sent an event with that id" | true
+  unavailable     | "nothing was done, so try again later"         | false
+  outcome_unknown | "the change may or may not have been saved"    | false
+  full            | "the server has no room for this connection"   | true
+  idle            | "the connection was silent for too long"       | true
+  shutting_down   | "the server is shutting down"                  | true
 }
 
 pub fn problem(code: Code) -> Message { :error(Problem { code, message: code.explanation }) }
+
+pub fn event_message(entry: Entry) -> Message {
+  Event { claim_id, stamp, verdict } = entry.event
+  :verdict(VerdictEvent { id: entry.id(), claim_id, at: stamp.at, verdict })
+}
 
 pub fn Message.line(self) -> Text { "{json.encode(self)}\n" }
 

@@ -3,6 +3,7 @@ import net
 import server/listener
 import server/rules
 import ./events { Stamp }
+import ./feed
 import ./history { database }
 import ./protocol { Accepted, Code, Message, Problem, Publish }
 
@@ -26,6 +27,7 @@ pub fn handle_connection(edit connection: listener.Connection) {
 
     reply = match request {
       :publish(publish) => save(publish)
+      :subscribe(subscribe) => return feed.follow(edit connection, subscribe.cursor)
     }
 
     connection.send(reply.line())
