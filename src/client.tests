@@ -57,6 +57,18 @@ pub fn publish(claim_id: Str, rating: Str) -> Text {
   "\{\"type\":\"publish\",\"claim\":\"{claim_id}\",\"verdict\":{verdict(rating)}}"
 }
 
+pub fn republish(claim_id: Str, follows: Str, rating: Str) -> Text {
+  publish(claim_id, rating).replace(`"verdict":`, "\"follows\":\"{follows}\",\"verdict\":")
+}
+
+pub fn retract(id: Str) -> Text {
+  json.object().put("type", "retract").put("withdraws", id).put("reason", "bad source").finish()
+}
+
+pub fn look_up(claim_id: Str) -> Text {
+  json.object().put("type", "look_up").put("claim", claim_id).finish()
+}
+
 // Makes a change that has to be accepted, and returns the id of its last event.
 pub fn accept(connection: Str, request: Str) -> Text {
   reply = ask(connection, request)

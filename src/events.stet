@@ -37,10 +37,22 @@ pub EventId is Shown, FromText {
 // What the server adds to each event of a change.
 pub data Stamp { at: Moment, tag: u32 }
 
-pub data Event { claim_id: ClaimId, stamp: Stamp, verdict: Verdict }
+pub type Body = verdict(Verdict) | tombstone(Tombstone)
+
+// Says that the verdict in the event `withdraws` no longer stands.
+pub data Tombstone { withdraws: EventId, reason: Text }
+
+pub data Event { claim_id: ClaimId, stamp: Stamp, body: Body }
 
 // Roughly how many bytes the event takes, in memory or on the wire.
-pub fn Event.weight(self) -> Int { 128 + @claim_id.size + @verdict.weight() }
+pub fn Event.weight(self) -> Int {
+  body_weight = match @body {
+    :verdict(verdict) => verdict.weight()
+    :tombstone(tombstone) => tombstone.reason.size
+  }
+
+  128 + @claim_id.size + body_weight
+}
 
 fn Verdict.weight(self) -> Int {
   @statement.size + @rating.size + @explanation.size + @sources.sum(source => source.size + 32)

@@ -1,12 +1,14 @@
 // The history of events, which is all that the server saves. Only this module can write to it.
 import server/saved_state
 import server/store
-import ./events { ClaimId, Entry, Event, EventId, Stamp, Verdict }
+import ./events { ClaimId, Entry, Event, EventId, Position, Stamp, Tombstone, Verdict }
 
 pub type History {
   // The position of the newest event, or 0 if there's none.
   pub readonly last: Size = 0,
   events: store.Table<Int, Event, store.OnDisk> = store.Table(),
+  // The position of each claim's newest event. If that's a verdict, it's the current one.
+  latest: store.Table<Text, Position, store.OnDisk> = store.Table(),
 }
 
 pub History is store.Tables
@@ -29,6 +31,12 @@ pub fn History.find(self, id: EventId) -> Event? {
   if event.stamp.tag == id.tag { event } else { none }
 }
 
+// Returns a claim's current verdict, or the tombstone that retracted its last one.
+pub fn History.latest_on(self, claim_id: ClaimId) -> Entry? {
+  position = try @latest.get(claim_id)
+  Entry { position, event: @events.get(position) else panic("the history has no gaps") }
+}
+
 // Returns the next events after a position, stopping once they weigh `budget` or more.
 pub fn History.entries_after(self, position: Size, budget: Int) -> List<Entry> {
   var entries = List<Entry>(), weight = 0
@@ -44,12 +52,41 @@ pub fn History.entries_after(self, position: Size, budget: Int) -> List<Entry> {
 
 // ## Writing
 
-pub fn History.publish(edit self, claim_id: ClaimId, verdict: Verdict, stamp: Stamp) -> EventId {
-  @append(Event { claim_id, stamp, verdict })
+// Why a change was refused. Each of these changes nothing.
+pub type Refusal = already_published | claim_changed | unknown_verdict | not_current
+
+// Gives a verdict to a claim that has none. If its last one was retracted, `follows` has to name
+// that tombstone, so that a request which is sent twice can't bring back a retracted verdict.
+pub fn History.publish(
+  edit self,
+  claim_id: ClaimId,
+  follows: EventId?,
+  verdict: Verdict,
+  stamp: Stamp,
+) -> EventId fails Refusal {
+  latest = @latest_on(claim_id)
+  if latest is some(entry) and entry.event.body is :verdict(_) { fail Refusal.already_published }
+  if latest?.id() != follows { fail Refusal.claim_changed }
+  @append(Event { claim_id, stamp, body: :verdict(verdict) })
+}
+
+// Withdraws a current verdict, and returns the tombstone's id.
+pub fn History.retract(edit self, id: EventId, reason: Str, stamp: Stamp) -> EventId fails Refusal {
+  claim_id = @claim_of_current(id)
+  @append(Event { claim_id, stamp, body: :tombstone(Tombstone { withdraws: id, reason }) })
+}
+
+// Returns the claim that a verdict is about, and fails unless that verdict still stands.
+fn History.claim_of_current(self, id: EventId) -> ClaimId fails Refusal {
+  event = @find(id) else fail Refusal.unknown_verdict
+  if event.body is not :verdict(_) { fail Refusal.unknown_verdict }
+  if @latest.get(event.claim_id) != id.position { fail Refusal.not_current }
+  event.claim_id
 }
 
 fn History.append(edit self, event: Event) -> EventId {
   @last += 1
   @events.insert(@last, event)
+  @latest.put(event.claim_id, @last)
   EventId { position: @last, tag: event.stamp.tag }
 }

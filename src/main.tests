@@ -1,7 +1,10 @@
 // These tests run the real main on a simulated network, disk and clock.
 import tasks
 import server/scenarios { power_loss, set_disk_fault, start, wait, write_bytes }
-import ./client { accept, ask, events, field, ids, kind, kinds, publish, receive, subscribe }
+import ./client {
+  accept, ask, events, field, ids, kind, kinds, look_up, publish, receive, republish, retract,
+  subscribe,
+}
 
 with scenarios
 
@@ -107,5 +110,62 @@ test "a subscriber can't send requests" {
     _ = subscribe("news")
     expect kind(ask("news", publish("crime", "false"))) == "bad_request"
     expect ids(subscribe("other")) == []
+  })
+}
+
+// ## Retracting
+
+test "a retraction reaches subscribers as a tombstone" {
+  with_server(() => {
+    id = accept("ann", publish("crime", "false"))
+    _ = subscribe("news")
+    tombstone = accept("bo", retract(id))
+    [line] = events(receive("news")) else panic("there should be one event")
+    expect line
+      == `{"type":"tombstone","id":"ID","claim":"crime","at":"AT","withdraws":"OLD","reason":"bad source"}`
+        .replace("ID", tombstone)
+        .replace("OLD", id)
+        .replace("AT", field(line, "at"))
+  })
+}
+
+test "only a current verdict can be retracted" {
+  with_server(() => {
+    id = accept("ann", publish("crime", "false"))
+    expect kind(ask("ann", retract("1-00000000"))) == "unknown_verdict"
+    tombstone = accept("ann", retract(id))
+    expect kind(ask("ann", retract(id))) == "not_current"
+    expect kind(ask("ann", retract(tombstone))) == "unknown_verdict"
+    expect ids(subscribe("news")) == [id, tombstone]
+  })
+}
+
+test "when two editors publish on one claim at once, only one wins" {
+  with_server(() => {
+    simulate(only: [], () => {
+      replies = tasks.map_index(2, i => ask("editor-{i}", publish("crime", "rating {i}")))
+      expect kinds(replies).sorted() == ["accepted", "already_published"]
+    })
+  })
+}
+
+test "a retracted claim gets a new verdict only from someone who saw the retraction" {
+  with_server(() => {
+    tombstone = accept("bo", retract(accept("ann", publish("crime", "false"))))
+    expect kind(ask("ann", publish("crime", "false"))) == "claim_changed"
+    expect kind(ask("ann", republish("taxes", tombstone, "true"))) == "claim_changed"
+
+    _ = accept("bo", retract(accept("ann", republish("crime", tombstone, "true"))))
+    expect kind(ask("ann", republish("crime", tombstone, "true"))) == "claim_changed"
+  })
+}
+
+test "looking up a claim gives its latest event" {
+  with_server(() => {
+    expect kind(ask("ann", look_up("crime"))) == "unknown_claim"
+    id = accept("ann", publish("crime", "false"))
+    expect [ask("ann", look_up("crime"))] == events(subscribe("news"))
+    _ = accept("ann", retract(id))
+    expect [ask("ann", look_up("crime"))] == events(receive("news"))
   })
 }

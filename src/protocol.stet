@@ -1,17 +1,22 @@
 // The messages on the wire. Each is one line of JSON, whose "type" says what it is. README.md
 // describes them for a client's author.
 import json { Json }
-import ./events { ClaimId, Entry, Event, EventId, Verdict }
+import ./events { ClaimId, Entry, Event, EventId, Tombstone, Verdict }
 
 pub const max_request_size = 64 << 10
 
 // ## From a client
 
-pub type Request = publish(Publish) | subscribe(Subscribe)
+pub type Request = publish(Publish) | retract(Retract) | look_up(LookUp) | subscribe(Subscribe)
 pub Request is Json { tag = :member("type") }
 
-pub data Publish { claim_id: ClaimId, verdict: Verdict }
+pub data Publish { claim_id: ClaimId, follows: EventId? = none, verdict: Verdict }
 pub Publish is Json { claim_id as "claim" }
+
+pub data Retract { withdraws: EventId, reason: Text = "" }
+
+pub data LookUp { claim_id: ClaimId }
+pub LookUp is Json { claim_id as "claim" }
 
 // With no cursor, it starts from the first event.
 pub data Subscribe { cursor: EventId? = none }
@@ -21,7 +26,13 @@ pub fn parse(line: [u8]) -> Request fails json.Error { json.decode_strict<Reques
 
 // ## From the server
 
-pub type Message = accepted(Accepted) | verdict(VerdictEvent) | caught_up | error(Problem)
+pub type Message =
+  | accepted(Accepted)
+  | verdict(VerdictEvent)
+  | tombstone(TombstoneEvent)
+  | caught_up
+  | error(Problem)
+
 pub Message is Json { tag = :member("type") }
 
 pub data Accepted { id: EventId }
@@ -29,24 +40,44 @@ pub data Accepted { id: EventId }
 pub data VerdictEvent { id: EventId, claim_id: ClaimId, at: Moment, verdict: Verdict }
 pub VerdictEvent is Json { claim_id as "claim" }
 
+pub data TombstoneEvent {
+  id: EventId,
+  claim_id: ClaimId,
+  at: Moment,
+  withdraws: EventId,
+  reason: Text,
+}
+
+pub TombstoneEvent is Json { claim_id as "claim" }
+
 pub data Problem { code: Code, message: Text }
 
-pub table Code    | explanation: Str                               | ends_connection: Bool {
-  bad_request     | "that isn't a valid request"                   | true
-  too_long        | "a request may have at most 65536 bytes"       | true
-  unknown_cursor  | "this server never sent an event with that id" | true
-  unavailable     | "nothing was done, so try again later"         | false
-  outcome_unknown | "the change may or may not have been saved"    | false
-  full            | "the server has no room for this connection"   | true
-  idle            | "the connection was silent for too long"       | true
-  shutting_down   | "the server is shutting down"                  | true
+pub table Code      | explanation: Str                                   | ends_connection: Bool {
+  bad_request       | "that isn't a valid request"                       | true
+  too_long          | "a request may have at most 65536 bytes"           | true
+  unknown_cursor    | "this server never sent an event with that id"     | true
+  unknown_claim     | "nothing has been published on that claim"         | false
+  unknown_verdict   | "no verdict has that id"                           | false
+  not_current       | "that verdict has been withdrawn"                  | false
+  already_published | "that claim has a current verdict"                 | false
+  claim_changed     | "follows has to name the claim's latest tombstone" | false
+  unavailable       | "nothing was done, so try again later"             | false
+  outcome_unknown   | "the change may or may not have been saved"        | false
+  full              | "the server has no room for this connection"       | true
+  idle              | "the connection was silent for too long"           | true
+  shutting_down     | "the server is shutting down"                      | true
 }
 
 pub fn problem(code: Code) -> Message { :error(Problem { code, message: code.explanation }) }
 
 pub fn event_message(entry: Entry) -> Message {
-  Event { claim_id, stamp, verdict } = entry.event
-  :verdict(VerdictEvent { id: entry.id(), claim_id, at: stamp.at, verdict })
+  Event { claim_id, stamp, body } = entry.event
+  id = entry.id()
+  match body {
+    :verdict(verdict) => :verdict(VerdictEvent { id, claim_id, at: stamp.at, verdict })
+    :tombstone(Tombstone { withdraws, reason }) =>
+      :tombstone(TombstoneEvent { id, claim_id, at: stamp.at, withdraws, reason })
+  }
 }
 
 pub fn Message.line(self) -> Text { "{json.encode(self)}\n" }

@@ -1,11 +1,14 @@
 // Handles one connection. A change is confirmed only once it's safely on disk.
+import error
 import net
 import server/listener
+import server/marks
 import server/rules
-import ./events { Stamp }
+import server/store
+import ./events { ClaimId, EventId, Stamp }
 import ./feed
-import ./history { database }
-import ./protocol { Accepted, Code, Message, Problem, Publish }
+import ./history { database, History, Refusal }
+import ./protocol { Accepted, Code, Message, Problem }
 
 pub const options: listener.Options = listener.Options {
   idle_timeout: 5m,
@@ -26,8 +29,11 @@ pub fn handle_connection(edit connection: listener.Connection) {
     }
 
     reply = match request {
-      :publish(publish) => save(publish)
-      :subscribe(subscribe) => return feed.follow(edit connection, subscribe.cursor)
+      :publish(it) =>
+        save((history, stamp) => history.publish(it.claim_id, it.follows, it.verdict, stamp))
+      :retract(it) => save((history, stamp) => history.retract(it.withdraws, it.reason, stamp))
+      :look_up(it) => look_up(it.claim_id)
+      :subscribe(it) => return feed.follow(edit connection, it.cursor)
     }
 
     connection.send(reply.line())
@@ -35,16 +41,41 @@ pub fn handle_connection(edit connection: listener.Connection) {
   }
 }
 
-fn save(publish: Publish) -> Message {
+// Makes one change to the history. Changes run one at a time, so nothing can come between a
+// change's test that a verdict is current and its events.
+fn save(
+  change: pure fn(edit History, Stamp) -> EventId fails Refusal allowing marks.Rows,
+) -> Message {
   tag = Random.bytes(4).be32(0) else panic("four bytes make a u32")
   id = database.change(rules.no_caller(), (history, tx) => {
-    history.publish(publish.claim_id, publish.verdict, Stamp { at: tx.now, tag })
+    change(edit history, Stamp { at: tx.now, tag })
   }) catch e {
-    Log.line("can't save a change: {e}")
-    return protocol.problem(if e.had_no_effect() { :unavailable } else { :outcome_unknown })
+    return protocol.problem(match e {
+      Refusal(refusal) => code_for(refusal)
+      error.Error(failure) => {
+        Log.line("can't save a change: {failure}")
+        if failure.had_no_effect() { :unavailable } else { :outcome_unknown }
+      }
+    })
   }
 
   :accepted(Accepted { id })
+}
+
+table code_for(refusal: Refusal) -> Code {
+  :already_published => :already_published
+  :claim_changed     => :claim_changed
+  :unknown_verdict   => :unknown_verdict
+  :not_current       => :not_current
+}
+
+fn look_up(claim_id: ClaimId) -> Message {
+  latest = store.read_state(database.state(), history => history.latest_on(claim_id)) catch e {
+    Log.line("can't read the history: {e}")
+    return protocol.problem(:unavailable)
+  }
+
+  protocol.event_message(latest else return protocol.problem(:unknown_claim))
 }
 
 // The listener calls this whenever a connection ends, unless handle_connection returned normally.
