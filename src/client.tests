@@ -61,6 +61,12 @@ pub fn republish(claim_id: Str, follows: Str, rating: Str) -> Text {
   publish(claim_id, rating).replace(`"verdict":`, "\"follows\":\"{follows}\",\"verdict\":")
 }
 
+pub fn correct(id: Str, rating: Str) -> Text {
+  `{"type":"correct","replaces":"ID","reason":"new figures","verdict":VERDICT}`
+    .replace("VERDICT", verdict(rating))
+    .replace("ID", id)
+}
+
 pub fn retract(id: Str) -> Text {
   json.object().put("type", "retract").put("withdraws", id).put("reason", "bad source").finish()
 }

@@ -37,17 +37,18 @@ pub EventId is Shown, FromText {
 // What the server adds to each event of a change.
 pub data Stamp { at: Moment, tag: u32 }
 
-pub type Body = verdict(Verdict) | tombstone(Tombstone)
+pub type Body = verdict(verdict: Verdict, replaces: EventId?) | tombstone(Tombstone)
 
-// Says that the verdict in the event `withdraws` no longer stands.
-pub data Tombstone { withdraws: EventId, reason: Text }
+// Says that the verdict in the event `withdraws` no longer stands. In a correction, the very next
+// event is its replacement.
+pub data Tombstone { withdraws: EventId, reason: Text, replaced_by: EventId? }
 
 pub data Event { claim_id: ClaimId, stamp: Stamp, body: Body }
 
 // Roughly how many bytes the event takes, in memory or on the wire.
 pub fn Event.weight(self) -> Int {
   body_weight = match @body {
-    :verdict(verdict) => verdict.weight()
+    :verdict(verdict, _) => verdict.weight()
     :tombstone(tombstone) => tombstone.reason.size
   }
 

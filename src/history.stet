@@ -65,21 +65,38 @@ pub fn History.publish(
   stamp: Stamp,
 ) -> EventId fails Refusal {
   latest = @latest_on(claim_id)
-  if latest is some(entry) and entry.event.body is :verdict(_) { fail Refusal.already_published }
+  if latest is some(entry) and entry.event.body is :verdict(_, _) { fail Refusal.already_published }
   if latest?.id() != follows { fail Refusal.claim_changed }
-  @append(Event { claim_id, stamp, body: :verdict(verdict) })
+  @append(Event { claim_id, stamp, body: :verdict(verdict, none) })
 }
 
 // Withdraws a current verdict, and returns the tombstone's id.
 pub fn History.retract(edit self, id: EventId, reason: Str, stamp: Stamp) -> EventId fails Refusal {
   claim_id = @claim_of_current(id)
-  @append(Event { claim_id, stamp, body: :tombstone(Tombstone { withdraws: id, reason }) })
+  tombstone = Tombstone { withdraws: id, reason, replaced_by: none }
+  @append(Event { claim_id, stamp, body: :tombstone(tombstone) })
+}
+
+// Withdraws a current verdict and then replaces it, and returns the replacement's id. They're two
+// events, so that a subscriber's cursor can rest between them.
+pub fn History.correct(
+  edit self,
+  id: EventId,
+  reason: Str,
+  verdict: Verdict,
+  stamp: Stamp,
+) -> EventId fails Refusal {
+  claim_id = @claim_of_current(id)
+  replaced_by = EventId { position: @last + 2, tag: stamp.tag }
+  tombstone = Tombstone { withdraws: id, reason, replaced_by }
+  _ = @append(Event { claim_id, stamp, body: :tombstone(tombstone) })
+  @append(Event { claim_id, stamp, body: :verdict(verdict, id) })
 }
 
 // Returns the claim that a verdict is about, and fails unless that verdict still stands.
 fn History.claim_of_current(self, id: EventId) -> ClaimId fails Refusal {
   event = @find(id) else fail Refusal.unknown_verdict
-  if event.body is not :verdict(_) { fail Refusal.unknown_verdict }
+  if event.body is not :verdict(_, _) { fail Refusal.unknown_verdict }
   if @latest.get(event.claim_id) != id.position { fail Refusal.not_current }
   event.claim_id
 }

@@ -1,9 +1,9 @@
 // These tests run the real main on a simulated network, disk and clock.
 import tasks
-import server/scenarios { power_loss, set_disk_fault, start, wait, write_bytes }
+import server/scenarios { close, power_loss, set_disk_fault, start, wait, write_bytes }
 import ./client {
-  accept, ask, events, field, ids, kind, kinds, look_up, publish, receive, republish, retract,
-  subscribe,
+  accept, ask, correct, events, field, ids, kind, kinds, look_up, publish, receive, republish,
+  retract, subscribe,
 }
 
 with scenarios
@@ -167,5 +167,68 @@ test "looking up a claim gives its latest event" {
     expect [ask("ann", look_up("crime"))] == events(subscribe("news"))
     _ = accept("ann", retract(id))
     expect [ask("ann", look_up("crime"))] == events(receive("news"))
+  })
+}
+
+// ## Correcting
+
+test "a correction is a tombstone and then its replacement, which name each other" {
+  with_server(() => {
+    first = accept("ann", publish("crime", "false"))
+    _ = subscribe("news")
+    second = accept("bo", correct(first, "misleading"))
+
+    lines = events(receive("news"))
+    expect kinds(lines) == ["tombstone", "verdict"]
+    expect lines.all(line => field(line, "claim") == "crime")
+    expect field(lines[0], "withdraws") == first and field(lines[0], "replaced_by") == second
+    expect field(lines[0], "reason") == "new figures"
+    expect field(lines[1], "id") == second and field(lines[1], "replaces") == first
+    expect lines[1].contains(client.verdict("misleading"))
+  })
+}
+
+test "only a current verdict can be corrected" {
+  with_server(() => {
+    first = accept("ann", publish("crime", "false"))
+    second = accept("ann", correct(first, "misleading"))
+    expect kind(ask("bo", correct(first, "true"))) == "not_current"
+
+    tombstone = accept("ann", retract(second))
+    expect kind(ask("bo", correct(second, "true"))) == "not_current"
+    expect kind(ask("bo", correct(tombstone, "true"))) == "unknown_verdict"
+    expect kinds(events(subscribe("news"))) == ["verdict", "tombstone", "verdict", "tombstone"]
+  })
+}
+
+test "when editors correct and retract one verdict at once, only one wins" {
+  with_server(() => {
+    id = accept("ann", publish("crime", "false"))
+    requests = [correct(id, "true"), correct(id, "misleading"), retract(id)]
+    replies = simulate(only: [], () => tasks.map_index(3, i => ask("editor-{i}", requests[i])))
+    expect kinds(replies).sorted() == ["accepted", "not_current", "not_current"]
+
+    lines = subscribe("news", id)
+    expect kinds(lines).count(it => it == "tombstone") == 1
+    expect ids(lines).last() == ids(replies).max()
+  })
+}
+
+test "a subscriber that drops during a correction still gets the tombstone first" {
+  with_server(() => {
+    first = accept("ann", publish("crime", "false"))
+    _ = subscribe("news")
+    _ = accept("ann", correct(first, "misleading"))
+    lines = events(receive("news"))
+    close("news")
+    if each(false, true) {
+      power_loss()
+      start([])
+    }
+
+    // It may have handled neither event, or only the tombstone.
+    expect kinds(lines) == ["tombstone", "verdict"]
+    expect events(subscribe("neither", first)) == lines
+    expect events(subscribe("between", field(lines[0], "id"))) == lines[1..]
   })
 }

@@ -7,12 +7,19 @@ pub const max_request_size = 64 << 10
 
 // ## From a client
 
-pub type Request = publish(Publish) | retract(Retract) | look_up(LookUp) | subscribe(Subscribe)
+pub type Request =
+  | publish(Publish)
+  | correct(Correct)
+  | retract(Retract)
+  | look_up(LookUp)
+  | subscribe(Subscribe)
+
 pub Request is Json { tag = :member("type") }
 
 pub data Publish { claim_id: ClaimId, follows: EventId? = none, verdict: Verdict }
 pub Publish is Json { claim_id as "claim" }
 
+pub data Correct { replaces: EventId, reason: Text = "", verdict: Verdict }
 pub data Retract { withdraws: EventId, reason: Text = "" }
 
 pub data LookUp { claim_id: ClaimId }
@@ -37,7 +44,14 @@ pub Message is Json { tag = :member("type") }
 
 pub data Accepted { id: EventId }
 
-pub data VerdictEvent { id: EventId, claim_id: ClaimId, at: Moment, verdict: Verdict }
+pub data VerdictEvent {
+  id: EventId,
+  claim_id: ClaimId,
+  at: Moment,
+  replaces: EventId?,
+  verdict: Verdict,
+}
+
 pub VerdictEvent is Json { claim_id as "claim" }
 
 pub data TombstoneEvent {
@@ -46,6 +60,7 @@ pub data TombstoneEvent {
   at: Moment,
   withdraws: EventId,
   reason: Text,
+  replaced_by: EventId?,
 }
 
 pub TombstoneEvent is Json { claim_id as "claim" }
@@ -74,9 +89,10 @@ pub fn event_message(entry: Entry) -> Message {
   Event { claim_id, stamp, body } = entry.event
   id = entry.id()
   match body {
-    :verdict(verdict) => :verdict(VerdictEvent { id, claim_id, at: stamp.at, verdict })
-    :tombstone(Tombstone { withdraws, reason }) =>
-      :tombstone(TombstoneEvent { id, claim_id, at: stamp.at, withdraws, reason })
+    :verdict(verdict, replaces) =>
+      :verdict(VerdictEvent { id, claim_id, at: stamp.at, replaces, verdict })
+    :tombstone(Tombstone { withdraws, reason, replaced_by }) =>
+      :tombstone(TombstoneEvent { id, claim_id, at: stamp.at, withdraws, reason, replaced_by })
   }
 }
 

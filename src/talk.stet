@@ -31,6 +31,8 @@ pub fn handle_connection(edit connection: listener.Connection) {
     reply = match request {
       :publish(it) =>
         save((history, stamp) => history.publish(it.claim_id, it.follows, it.verdict, stamp))
+      :correct(it) =>
+        save((history, stamp) => history.correct(it.replaces, it.reason, it.verdict, stamp))
       :retract(it) => save((history, stamp) => history.retract(it.withdraws, it.reason, stamp))
       :look_up(it) => look_up(it.claim_id)
       :subscribe(it) => return feed.follow(edit connection, it.cursor)
