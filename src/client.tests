@@ -1,8 +1,14 @@
 // A client for the scenes. It writes and reads plain JSON, and shares no code with the server.
 import json
-import server/scenarios { write_bytes }
+import server/scenarios { close, write_bytes }
 
-pub const settings: List<Text> = ["--listen", "127.0.0.1:8090"]
+pub const settings: List<Text> = [
+  "--listen",
+  "127.0.0.1:8090",
+  "CHECKERS=ann:{token("ann")},bo:{token("bo")}",
+]
+
+pub fn token(name: Str) -> Text { "{name}-0123456789abcdef" }
 
 // Returns the whole lines that arrive on the named connection, which stays open.
 fn exchange(connection: Str, text: Str, timeout: Duration) -> List<Text> {
@@ -44,6 +50,20 @@ pub fn field(message: Str, name: Str) -> Text {
 // Returns an error's code, or else the message's type.
 pub fn kind(message: Str) -> Text {
   field(message, if field(message, "type") == "error" { "code" } else { "type" })
+}
+
+pub fn sign_in_request(token_text: Str) -> Text {
+  json.object().put("type", "sign_in").put("token", token_text).finish()
+}
+
+pub fn sign_in(connection: Str, name: Str) {
+  expect field(ask(connection, sign_in_request(token(name))), "name") == name
+}
+
+// Opens a fact-checker's own connection again.
+pub fn reconnect(name: Str) {
+  close(name)
+  sign_in(name, name)
 }
 
 pub fn verdict(rating: Str) -> Text {

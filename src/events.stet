@@ -34,8 +34,8 @@ pub EventId is Shown, FromText {
   }
 }
 
-// What the server adds to each event of a change.
-pub data Stamp { at: Moment, tag: u32 }
+// What the server adds to each event of a change. `by` is the fact-checker's name.
+pub data Stamp { by: Text, at: Moment, tag: u32 }
 
 pub type Body = verdict(verdict: Verdict, replaces: EventId?) | tombstone(Tombstone)
 
@@ -52,7 +52,7 @@ pub fn Event.weight(self) -> Int {
     :tombstone(tombstone) => tombstone.reason.size
   }
 
-  128 + @claim_id.size + body_weight
+  128 + @claim_id.size + @stamp.by.size + body_weight
 }
 
 fn Verdict.weight(self) -> Int {

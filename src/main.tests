@@ -3,20 +3,33 @@ import tasks
 import server/scenarios { close, power_loss, set_disk_fault, start, wait, write_bytes }
 import ./client {
   accept, ask, correct, events, field, ids, kind, kinds, look_up, publish, receive, republish,
-  retract, subscribe,
+  retract, sign_in, subscribe,
 }
 
 with scenarios
 
-fn with_server(scene: fn()) { scenarios.run(main, settings: client.settings, scene) }
+// The connections "ann" and "bo" are signed in as those fact-checkers.
+const editors: List<Text> = ["ann", "bo"]
+
+fn with_server(scene: fn()) {
+  scenarios.run(main, settings: client.settings, () => {
+    for name in editors { sign_in(name, name) }
+    scene()
+  })
+}
+
+fn cut_power_and_restart() {
+  power_loss()
+  start([])
+  for name in editors { client.reconnect(name) }
+}
 
 // ## Publishing
 
 test "events are numbered in order, even across a power failure" {
   with_server(() => {
     expect accept("ann", publish("crime", "false")).starts_with("1-")
-    power_loss()
-    start([])
+    cut_power_and_restart()
     expect accept("bo", publish("taxes", "true")).starts_with("2-")
   })
 }
@@ -33,7 +46,7 @@ test "a change that can't be saved isn't confirmed" {
 test "a bad line closes the connection, and the lines after it aren't run" {
   with_server(() => {
     bad = each(("hello", "bad_request"), ("x".repeat(65_537), "too_long"))
-    reply = write_bytes("stranger", "{bad.0}\n{publish("crime", "false")}\n", 1s)
+    reply = write_bytes("bo", "{bad.0}\n{publish("crime", "false")}\n", 1s)
     expect kind(reply.bytes().utf8_lossy()) == bad.1
     expect reply.is_closed()
     expect accept("ann", publish("crime", "false")).starts_with("1-")
@@ -49,7 +62,7 @@ test "a subscriber gets the history, and then live events" {
     expect kinds(lines) == ["verdict", "caught_up"]
     expect field(lines[0], "at").starts_with("2027-03-01T09:0")
     expect lines[0]
-      == `{"type":"verdict","id":"ID","claim":"crime","at":"AT","verdict":VERDICT}`
+      == `{"type":"verdict","id":"ID","claim":"crime","by":"ann","at":"AT","verdict":VERDICT}`
         .replace("VERDICT", client.verdict("false"))
         .replace("ID", first)
         .replace("AT", field(lines[0], "at"))
@@ -65,8 +78,7 @@ test "every cursor resumes with just the later events, after a restart too" {
     all = events(subscribe("first"))
     expect all.size == 4
 
-    power_loss()
-    start([])
+    cut_power_and_restart()
     for i, event in all {
       expect events(subscribe("news-{i}", field(event, "id"))) == all[i + 1..]
     }
@@ -85,6 +97,7 @@ test "a cursor from another history is refused" {
 
 test "a subscriber that joins while events are published misses none" {
   with_server(() => {
+    for i in 0..3 { sign_in("editor-{i}", "ann") }
     simulate(only: [], () => {
       (published, early) = tasks.all(
         () => tasks.map_index(3, i => accept("editor-{i}", publish("claim-{i}", "false"))),
@@ -100,6 +113,9 @@ test "a quiet subscription gets heartbeats, and outlasts the idle timeout" {
     expect kinds(subscribe("news")) == ["caught_up"]
     wait(7m)
     expect kinds(receive("news")) == List.filled(28, "caught_up")
+
+    expect kinds(receive("ann")) == ["idle"]
+    client.reconnect("ann")
     id = accept("ann", publish("crime", "false"))
     expect ids(receive("news")) == [id]
   })
@@ -107,8 +123,8 @@ test "a quiet subscription gets heartbeats, and outlasts the idle timeout" {
 
 test "a subscriber can't send requests" {
   with_server(() => {
-    _ = subscribe("news")
-    expect kind(ask("news", publish("crime", "false"))) == "bad_request"
+    _ = subscribe("ann")
+    expect kind(ask("ann", publish("crime", "false"))) == "bad_request"
     expect ids(subscribe("other")) == []
   })
 }
@@ -122,7 +138,7 @@ test "a retraction reaches subscribers as a tombstone" {
     tombstone = accept("bo", retract(id))
     [line] = events(receive("news")) else panic("there should be one event")
     expect line
-      == `{"type":"tombstone","id":"ID","claim":"crime","at":"AT","withdraws":"OLD","reason":"bad source"}`
+      == `{"type":"tombstone","id":"ID","claim":"crime","by":"bo","at":"AT","withdraws":"OLD","reason":"bad source"}`
         .replace("ID", tombstone)
         .replace("OLD", id)
         .replace("AT", field(line, "at"))
@@ -143,7 +159,7 @@ test "only a current verdict can be retracted" {
 test "when two editors publish on one claim at once, only one wins" {
   with_server(() => {
     simulate(only: [], () => {
-      replies = tasks.map_index(2, i => ask("editor-{i}", publish("crime", "rating {i}")))
+      replies = tasks.map_index(2, i => ask(editors[i], publish("crime", "rating {i}")))
       expect kinds(replies).sorted() == ["accepted", "already_published"]
     })
   })
@@ -204,6 +220,7 @@ test "only a current verdict can be corrected" {
 test "when editors correct and retract one verdict at once, only one wins" {
   with_server(() => {
     id = accept("ann", publish("crime", "false"))
+    for i in 0..3 { sign_in("editor-{i}", "ann") }
     requests = [correct(id, "true"), correct(id, "misleading"), retract(id)]
     replies = simulate(only: [], () => tasks.map_index(3, i => ask("editor-{i}", requests[i])))
     expect kinds(replies).sorted() == ["accepted", "not_current", "not_current"]
@@ -221,14 +238,41 @@ test "a subscriber that drops during a correction still gets the tombstone first
     _ = accept("ann", correct(first, "misleading"))
     lines = events(receive("news"))
     close("news")
-    if each(false, true) {
-      power_loss()
-      start([])
-    }
+    if each(false, true) { cut_power_and_restart() }
 
     // It may have handled neither event, or only the tombstone.
     expect kinds(lines) == ["tombstone", "verdict"]
     expect events(subscribe("neither", first)) == lines
     expect events(subscribe("between", field(lines[0], "id"))) == lines[1..]
+  })
+}
+
+// ## Signing in
+
+test "nobody changes the history without a fact-checker's token" {
+  with_server(() => {
+    id = accept("ann", publish("crime", "false"))
+    change = each(publish("taxes", "true"), correct(id, "true"), retract(id))
+    (opening, code) = each(
+      ("", "not_signed_in"),
+      ("{client.sign_in_request("")}\n", "bad_token"),
+      ("{client.sign_in_request(client.token("eve"))}\n", "bad_token"),
+    )
+
+    reply = write_bytes("stranger", "{opening}{change}\n", 1s)
+    expect kind(reply.bytes().utf8_lossy()) == code
+    expect reply.is_closed()
+    expect ids(subscribe("news")) == [id]
+  })
+}
+
+test "a token isn't saved or logged" {
+  with_server(() => {
+    since = scenarios.checkpoint()
+    sign_in("again", "ann")
+    _ = accept("again", publish("crime", "false"))
+    expect scenarios.count_writes_containing("Crime doubled") > 0
+    expect scenarios.count_writes_containing(client.token("ann")) == 0
+    expect since.places_reached(client.token("ann")) == []
   })
 }

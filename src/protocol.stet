@@ -1,13 +1,14 @@
 // The messages on the wire. Each is one line of JSON, whose "type" says what it is. README.md
 // describes them for a client's author.
 import json { Json }
-import ./events { ClaimId, Entry, Event, EventId, Tombstone, Verdict }
+import ./events { ClaimId, Entry, Event, EventId, Stamp, Tombstone, Verdict }
 
 pub const max_request_size = 64 << 10
 
 // ## From a client
 
 pub type Request =
+  | sign_in(SignIn)
   | publish(Publish)
   | correct(Correct)
   | retract(Retract)
@@ -15,6 +16,8 @@ pub type Request =
   | subscribe(Subscribe)
 
 pub Request is Json { tag = :member("type") }
+
+pub data SignIn { token: Text }
 
 pub data Publish { claim_id: ClaimId, follows: EventId? = none, verdict: Verdict }
 pub Publish is Json { claim_id as "claim" }
@@ -34,6 +37,7 @@ pub fn parse(line: [u8]) -> Request fails json.Error { json.decode_strict<Reques
 // ## From the server
 
 pub type Message =
+  | signed_in(SignedIn)
   | accepted(Accepted)
   | verdict(VerdictEvent)
   | tombstone(TombstoneEvent)
@@ -42,11 +46,13 @@ pub type Message =
 
 pub Message is Json { tag = :member("type") }
 
+pub data SignedIn { name: Text }
 pub data Accepted { id: EventId }
 
 pub data VerdictEvent {
   id: EventId,
   claim_id: ClaimId,
+  by: Text,
   at: Moment,
   replaces: EventId?,
   verdict: Verdict,
@@ -57,6 +63,7 @@ pub VerdictEvent is Json { claim_id as "claim" }
 pub data TombstoneEvent {
   id: EventId,
   claim_id: ClaimId,
+  by: Text,
   at: Moment,
   withdraws: EventId,
   reason: Text,
@@ -67,32 +74,35 @@ pub TombstoneEvent is Json { claim_id as "claim" }
 
 pub data Problem { code: Code, message: Text }
 
-pub table Code      | explanation: Str                                   | ends_connection: Bool {
-  bad_request       | "that isn't a valid request"                       | true
-  too_long          | "a request may have at most 65536 bytes"           | true
-  unknown_cursor    | "this server never sent an event with that id"     | true
-  unknown_claim     | "nothing has been published on that claim"         | false
-  unknown_verdict   | "no verdict has that id"                           | false
-  not_current       | "that verdict has been withdrawn"                  | false
-  already_published | "that claim has a current verdict"                 | false
-  claim_changed     | "follows has to name the claim's latest tombstone" | false
-  unavailable       | "nothing was done, so try again later"             | false
-  outcome_unknown   | "the change may or may not have been saved"        | false
-  full              | "the server has no room for this connection"       | true
-  idle              | "the connection was silent for too long"           | true
-  shutting_down     | "the server is shutting down"                      | true
+pub table Code      | explanation: Str                                    | ends_connection: Bool {
+  bad_request       | "that isn't a valid request"                        | true
+  too_long          | "a request may have at most 65536 bytes"            | true
+  bad_token         | "that isn't a fact-checker's token"                 | true
+  too_many_tries    | "too many wrong tokens came from this address"      | true
+  not_signed_in     | "only a fact-checker who has signed in can do that" | true
+  unknown_cursor    | "this server never sent an event with that id"      | true
+  unknown_claim     | "nothing has been published on that claim"          | false
+  unknown_verdict   | "no verdict has that id"                            | false
+  not_current       | "that verdict has been withdrawn"                   | false
+  already_published | "that claim has a current verdict"                  | false
+  claim_changed     | "follows has to name the claim's latest tombstone"  | false
+  unavailable       | "nothing was done, so try again later"              | false
+  outcome_unknown   | "the change may or may not have been saved"         | false
+  full              | "the server has no room for this connection"        | true
+  idle              | "the connection was silent for too long"            | true
+  shutting_down     | "the server is shutting down"                       | true
 }
 
 pub fn problem(code: Code) -> Message { :error(Problem { code, message: code.explanation }) }
 
 pub fn event_message(entry: Entry) -> Message {
-  Event { claim_id, stamp, body } = entry.event
+  Event { claim_id, stamp: Stamp { by, at, .. }, body } = entry.event
   id = entry.id()
   match body {
     :verdict(verdict, replaces) =>
-      :verdict(VerdictEvent { id, claim_id, at: stamp.at, replaces, verdict })
+      :verdict(VerdictEvent { id, claim_id, by, at, replaces, verdict })
     :tombstone(Tombstone { withdraws, reason, replaced_by }) =>
-      :tombstone(TombstoneEvent { id, claim_id, at: stamp.at, withdraws, reason, replaced_by })
+      :tombstone(TombstoneEvent { id, claim_id, by, at, withdraws, reason, replaced_by })
   }
 }
 

@@ -1,14 +1,16 @@
 // Handles one connection. A change is confirmed only once it's safely on disk.
 import error
 import net
+import server/config
 import server/listener
 import server/marks
 import server/rules
 import server/store
+import ./access { Checker }
 import ./events { ClaimId, EventId, Stamp }
 import ./feed
 import ./history { database, History, Refusal }
-import ./protocol { Accepted, Code, Message, Problem }
+import ./protocol { Accepted, Code, Message, Problem, SignedIn }
 
 pub const options: listener.Options = listener.Options {
   idle_timeout: 5m,
@@ -18,7 +20,8 @@ pub const options: listener.Options = listener.Options {
   memory_per_connection: 4 * protocol.max_request_size,
 }
 
-pub fn handle_connection(edit connection: listener.Connection) {
+pub fn handle_connection(edit connection: listener.Connection, tokens: config.Tokens) {
+  var checker: Checker? = none
   loop {
     connection.mark_idle()  // A shutdown doesn't wait for a connection that is between requests.
     line = connection.read_line(protocol.max_request_size)
@@ -29,11 +32,15 @@ pub fn handle_connection(edit connection: listener.Connection) {
     }
 
     reply = match request {
-      :publish(it) =>
-        save((history, stamp) => history.publish(it.claim_id, it.follows, it.verdict, stamp))
-      :correct(it) =>
-        save((history, stamp) => history.correct(it.replaces, it.reason, it.verdict, stamp))
-      :retract(it) => save((history, stamp) => history.retract(it.withdraws, it.reason, stamp))
+      :sign_in(it) => sign_in(edit checker, connection.socket, it.token, tokens)
+      :publish(it) => save(checker, (history, stamp) => {
+        history.publish(it.claim_id, it.follows, it.verdict, stamp)
+      })
+      :correct(it) => save(checker, (history, stamp) => {
+        history.correct(it.replaces, it.reason, it.verdict, stamp)
+      })
+      :retract(it) =>
+        save(checker, (history, stamp) => { history.retract(it.withdraws, it.reason, stamp) })
       :look_up(it) => look_up(it.claim_id)
       :subscribe(it) => return feed.follow(edit connection, it.cursor)
     }
@@ -43,14 +50,28 @@ pub fn handle_connection(edit connection: listener.Connection) {
   }
 }
 
+fn sign_in(edit checker: Checker?, socket: net.Conn, token: Str, tokens: config.Tokens) -> Message {
+  signed_in = access.sign_in(socket, token, tokens) catch e {
+    return protocol.problem(match e {
+      :bad_token => :bad_token
+      :too_many_tries => :too_many_tries
+    })
+  }
+
+  checker = signed_in
+  :signed_in(SignedIn { name: signed_in.name })
+}
+
 // Makes one change to the history. Changes run one at a time, so nothing can come between a
 // change's test that a verdict is current and its events.
 fn save(
+  checker: Checker?,
   change: pure fn(edit History, Stamp) -> EventId fails Refusal allowing marks.Rows,
 ) -> Message {
+  author = checker else return protocol.problem(:not_signed_in)
   tag = Random.bytes(4).be32(0) else panic("four bytes make a u32")
   id = database.change(rules.no_caller(), (history, tx) => {
-    change(edit history, Stamp { at: tx.now, tag })
+    change(edit history, Stamp { by: author.name, at: tx.now, tag })
   }) catch e {
     return protocol.problem(match e {
       Refusal(refusal) => code_for(refusal)
