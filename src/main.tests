@@ -276,3 +276,96 @@ test "a token isn't saved or logged" {
     expect since.places_reached(client.token("ann")) == []
   })
 }
+
+// ## Slow readers and shutdown
+
+// Publishes far more than the network holds for a client that isn't reading, and returns the ids.
+fn publish_large_verdicts() -> List<Text> {
+  List.filled_by(12, i => accept("ann", publish("claim-{i}", "x".repeat(20_000))))
+}
+
+test "a subscriber that stops reading holds up nobody, and later gets everything" {
+  with_server(() => {
+    for name in ["slow", "fast"] { _ = subscribe(name) }
+    since = scenarios.checkpoint()
+    published = publish_large_verdicts()
+    expect ids(receive("fast")) == published
+    expect scenarios.checkpoint().at - since.at < 3000
+
+    wait(30s)
+    expect ids(receive("slow")) == published
+  })
+}
+
+test "a subscriber that never reads is dropped, and can resume" {
+  with_server(() => {
+    _ = subscribe("slow")
+    published = publish_large_verdicts()
+    wait(2m)
+    handled = ids(receive("slow"))
+    expect handled.size < published.size
+    expect handled + ids(subscribe("again", handled.last() else "")) == published
+  })
+}
+
+test "a shutdown tells idle clients at once" {
+  with_server(() => {
+    _ = subscribe("news")
+    since = scenarios.checkpoint()
+    scenarios.send_sigterm()
+    expect since.exit_codes() == [0]
+    expect scenarios.checkpoint().at - since.at < 1000
+    for name in ["news", "ann"] { expect kinds(receive(name)) == ["shutting_down"] }
+  })
+}
+
+test "a stalled subscriber doesn't stop a shutdown" {
+  with_server(() => {
+    _ = subscribe("slow")
+    _ = publish_large_verdicts()
+    since = scenarios.checkpoint()
+    scenarios.send_sigterm()
+    expect since.exit_codes() == [0]
+    expect scenarios.checkpoint().at - since.at < 5000
+  })
+}
+
+// ## Failures
+
+test "a subscriber isn't sent an event until it's on disk" {
+  with_server(() => {
+    _ = subscribe("news")
+    set_disk_fault(:slow(3s))
+    (id, early) = tasks.all(() => accept("ann", publish("crime", "false")), () => receive("news"))
+    expect early == []
+    expect ids(receive("news")) == [id]
+  })
+}
+
+// This runs many times, each with a different fault inside `simulate`: a crash, a power loss, a
+// full disk or a failed sync, at each write and sync in turn.
+test "whatever fails, a correction happens whole and once, and a subscriber misses nothing" {
+  with_server(() => {
+    first = accept("ann", publish("crime", "false"))
+    _ = subscribe("news")
+    request = correct(first, "true")
+    (reply, seen) = simulate(() => (ask("ann", request), events(receive("news"))))
+
+    // The editor may not know what happened, and so sends the request again.
+    client.reconnect("ann")
+    retry = kind(ask("ann", request))
+    match kind(reply) {
+      "accepted" => expect retry == "not_current"
+      "unavailable" => expect retry == "accepted"
+      else => expect retry == "accepted" or retry == "not_current"
+    }
+
+    // A failed sync mustn't spoil what's saved after it.
+    other = accept("ann", publish("taxes", "true"))
+    cut_power_and_restart()
+    all = events(subscribe("whole", first))
+    expect kinds(all) == ["tombstone", "verdict", "verdict"] and ids(all)[2] == other
+    if kind(reply) == "accepted" { expect ids(all)[1] == field(reply, "id") }
+    expect seen + events(subscribe("resumed", ids(seen).last() else first)) == all
+  })
+}
