@@ -1,7 +1,9 @@
 // The history of events, which is all that the server saves. Only this module can write to it.
+part history_spec
+
 import server/saved_state
 import server/store
-import ./events { ClaimId, Entry, Event, EventId, Position, Stamp, Tombstone, Verdict }
+import ./events { Body, ClaimId, Entry, Event, EventId, Position, Stamp, Tombstone, Verdict }
 
 pub type History {
   // The position of the newest event, or 0 if there's none.
@@ -19,7 +21,13 @@ pub History is saved_state.Stored {
   // This runs after every change, and nothing is saved if a rule is broken.
   fn rules(before: History, after: History, edit tx: saved_state.Tx) {
     events_are_fixed = after.events.all_old_rows(before.events, _ => false)
-    tx.guard_rule("an event is never changed or removed", events_are_fixed)
+    kept_events_fixed = tx.keeps_rule("an event is never changed or removed", events_are_fixed)
+    proved require kept_events_fixed
+
+    // This reads every event, so it's only proved, and never runs.
+    if not tx.skips_proof {
+      proved require if before.is_valid() { after.is_valid() }
+    }
   }
 }
 
@@ -27,6 +35,9 @@ pub History is saved_state.Stored {
 
 // Returns none if this history never gave out that id.
 pub fn History.find(self, id: EventId) -> Event? {
+  claim (result is not none) == @has_id(id)
+  claim if result is some(event) { @events.row(id.position) == event }
+
   event = try @events.get(id.position)
   if event.stamp.tag == id.tag { event } else { none }
 }
@@ -39,6 +50,13 @@ pub fn History.latest_on(self, claim_id: ClaimId) -> Entry? {
 
 // Returns the next events after a position, stopping once they weigh `budget` or more.
 pub fn History.entries_after(self, position: Size, budget: Int) -> List<Entry> {
+  // These are the very next events, in order, and there's at least one unless the reader has all.
+  claim every i, entry in result {
+    entry.position == position + 1 + i and @events.row(entry.position) == entry.event
+  }
+
+  claim result.is_empty() == (position >= @last)
+
   var entries = List<Entry>(), weight = 0
   for next in position + 1..@last + 1 {
     event = @events.get(next) else panic("the history has no gaps")
@@ -64,6 +82,16 @@ pub fn History.publish(
   verdict: Verdict,
   stamp: Stamp,
 ) -> EventId fails Refusal {
+  claim if old @is_valid() { @is_valid() }
+
+  // A claim's first verdict is always accepted, and no later one is unless it names the claim's
+  // newest event and that's a tombstone.
+  claim if old @is_valid() { succeeds == old @is_open(claim_id, follows) }
+  claim if fails { identical(self, old self) }
+  claim if succeeds {
+    @last == old @last + 1 and @ends_with(result, claim_id, :verdict(verdict, none))
+  }
+
   latest = @latest_on(claim_id)
   if latest is some(entry) and entry.event.body is :verdict(_, _) { fail Refusal.already_published }
   if latest?.id() != follows { fail Refusal.claim_changed }
@@ -72,6 +100,10 @@ pub fn History.publish(
 
 // Withdraws a current verdict, and returns the tombstone's id.
 pub fn History.retract(edit self, id: EventId, reason: Str, stamp: Stamp) -> EventId fails Refusal {
+  claim if old @is_valid() { @is_valid() and succeeds == old @stands(id) }
+  claim if fails { identical(self, old self) }
+  claim if succeeds { @last == old @last + 1 and @withdraws(@last, id.position) }
+
   claim_id = @claim_of_current(id)
   tombstone = Tombstone { withdraws: id, reason, replaced_by: none }
   @append(Event { claim_id, stamp, body: :tombstone(tombstone) })
@@ -86,6 +118,19 @@ pub fn History.correct(
   verdict: Verdict,
   stamp: Stamp,
 ) -> EventId fails Refusal {
+  // It's accepted exactly when the verdict stands, and afterward it doesn't. So of two corrections
+  // of one verdict, only the first wins.
+  claim if old @is_valid() { @is_valid() and succeeds == old @stands(id) }
+  claim if fails { identical(self, old self) }
+  claim if succeeds {
+    @last == old @last + 2 and @withdraws(@last - 1, id.position)
+  }
+
+  claim if succeeds {
+    old @events.row(id.position) is some(replaced)
+      and @ends_with(result, replaced.claim_id, :verdict(verdict, id))
+  }
+
   claim_id = @claim_of_current(id)
   replaced_by = EventId { position: @last + 2, tag: stamp.tag }
   tombstone = Tombstone { withdraws: id, reason, replaced_by }
@@ -95,6 +140,14 @@ pub fn History.correct(
 
 // Returns the claim that a verdict is about, and fails unless that verdict still stands.
 fn History.claim_of_current(self, id: EventId) -> ClaimId fails Refusal {
+  claim if @is_valid() { succeeds == @stands(id) }
+  claim if succeeds {
+    @has_id(id)
+      and @is_verdict_at(id.position)
+      and @is_about(id.position, result)
+      and @latest.row(result) == id.position
+  }
+
   event = @find(id) else fail Refusal.unknown_verdict
   if event.body is not :verdict(_, _) { fail Refusal.unknown_verdict }
   if @latest.get(event.claim_id) != id.position { fail Refusal.not_current }
@@ -102,6 +155,12 @@ fn History.claim_of_current(self, id: EventId) -> ClaimId fails Refusal {
 }
 
 fn History.append(edit self, event: Event) -> EventId {
+  claim if old @is_valid() and old @may_come_next(event) { @is_valid() }
+  claim @last == old @last + 1 and result.position == @last and result.tag == event.stamp.tag
+  claim @events.row(@last) == event and @events.differs_only_at(old @events, @last)
+  claim (old @events).row(@last) is none
+  claim @latest.row(event.claim_id) == @last
+
   @last += 1
   @events.insert(@last, event)
   @latest.put(event.claim_id, @last)

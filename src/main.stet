@@ -12,6 +12,9 @@ import server/saved_state_disk
 import ./history { database }
 import ./talk
 
+// Every change goes through the function that asks for a signed-in fact-checker.
+claim never uses saved_state.Database.change except [talk.save]
+
 data Options is cli.Cli {
   listen: net.Address,  // where clients connect
   data: cli.File?,      // the folder that holds the history (data by default)

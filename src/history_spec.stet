@@ -1,0 +1,113 @@
+// The terms that the history's claims use. Those that state a promise look only at the events, as a
+// subscriber would. `index_is_right` and `may_come_next` tie them to the table `latest`.
+part of history
+
+spec fn History.is_verdict_at(self, position: Int) -> Bool {
+  @events.row(position) is some(event) and event.body is :verdict(_, _)
+}
+
+spec fn History.is_about(self, position: Int, claim_id: Text) -> Bool {
+  @events.row(position) is some(event) and event.claim_id == claim_id
+}
+
+spec fn History.has_id(self, id: EventId) -> Bool {
+  @events.row(id.position) is some(event) and event.stamp.tag == id.tag
+}
+
+// Whether the event at `position` is a tombstone for the one at `target`.
+spec fn History.withdraws(self, position: Int, target: Int) -> Bool {
+  @events.row(position) is some(event)
+    and event.body is :tombstone(tombstone)
+    and tombstone.withdraws.position == target
+    and @has_id(tombstone.withdraws)
+}
+
+// A verdict stands from when it's published until a tombstone names it.
+spec fn History.stands(self, id: EventId) -> Bool {
+  @has_id(id)
+    and @is_verdict_at(id.position)
+    and every position: Int { not @withdraws(position, id.position) }
+}
+
+// Whether a claim may be given a verdict by someone who last saw the event `seen` on it.
+spec fn History.is_open(self, claim_id: Text, seen: EventId?) -> Bool {
+  id = seen else return every position: Int { not @is_about(position, claim_id) }
+  @has_id(id)
+    and @is_about(id.position, claim_id)
+    and not @is_verdict_at(id.position)
+    and every later: Int {
+      if later > id.position { not @is_about(later, claim_id) }
+    }
+}
+
+// Whether the newest event is this one.
+spec fn History.ends_with(self, id: EventId, claim_id: Text, body: Body) -> Bool {
+  id.position == @last
+    and @has_id(id)
+    and @is_about(@last, claim_id)
+    and @events.row(@last)?.body == body
+}
+
+spec fn History.has_no_gaps(self) -> Bool {
+  every position: Int {
+    (@events.row(position) is not none) == (1 <= position <= @last)
+  }
+}
+
+// Someone who reads the events in order meets a verdict's tombstone no later than any other event
+// on its claim, and so never has two verdicts on one claim.
+spec fn History.withdraws_before_replacing(self) -> Bool {
+  every earlier: Int {
+    every later: Int {
+      if earlier < later
+          and @is_verdict_at(earlier)
+          and @events.row(later) is some(event)
+          and @is_about(earlier, event.claim_id) {
+        any between: Int { earlier < between <= later and @withdraws(between, earlier) }
+      }
+    }
+  }
+}
+
+// A tombstone names an earlier verdict on its own claim.
+spec fn History.tombstones_name_verdicts(self) -> Bool {
+  every position: Int {
+    if @events.row(position) is some(event) and event.body is :tombstone(tombstone) {
+      target = tombstone.withdraws.position
+      target < position and @is_verdict_at(target) and @is_about(target, event.claim_id)
+    }
+  }
+}
+
+spec fn History.index_is_right(self) -> Bool {
+  is_newest = every position: Int {
+    if @events.row(position) is some(event) {
+      @latest.row(event.claim_id) is some(newest) and position <= newest
+    }
+  }
+
+  is_newest and every claim_id: Text {
+    if @latest.row(claim_id) is some(newest) { @is_about(newest, claim_id) }
+  }
+}
+
+spec fn History.is_valid(self) -> Bool {
+  @has_no_gaps()
+    and @withdraws_before_replacing()
+    and @tombstones_name_verdicts()
+    and @index_is_right()
+}
+
+// A tombstone may come next if it names its claim's current verdict, and a verdict if its claim has
+// none.
+spec fn History.may_come_next(self, event: Event) -> Bool {
+  newest = @latest.row(event.claim_id) else 0
+  match event.body {
+    :verdict(_, _) => not @is_verdict_at(newest)
+    :tombstone(tombstone) => @is_verdict_at(newest)
+      and tombstone.withdraws.position == newest
+      and @has_id(tombstone.withdraws)
+  }
+}
+
+pub proof fn new_history_is_valid() { claim History {}.is_valid() }
