@@ -369,3 +369,38 @@ test "whatever fails, a correction happens whole and once, and a subscriber miss
     expect seen + events(subscribe("resumed", ids(seen).last() else first)) == all
   })
 }
+
+// Like main, but with READS=fail, no saved event can be read.
+fn main_with_failing_reads() -> u8 {
+  {
+    options = cli.read<Options>("verdicts")
+    tokens = config.tokens_from_env("CHECKERS")
+    var opened = saved_state_disk.open_in(database, "data")
+
+    // An event's key is a small integer, so it has a zero byte.
+    if Env.get("READS") == "fail" { opened.fail_reads("\0") }
+    with saved_state.Store = edit opened {
+      database.upkeep().run(() => run_listener(options.listen, tokens))
+    }
+  } catch _ {
+    return 1
+  }
+
+  0
+}
+
+test "a row that can't be read isn't taken for a missing one" {
+  scenarios.run(main_with_failing_reads, settings: client.settings, () => {
+    sign_in("ann", "ann")
+    id = accept("ann", publish("crime", "false"))
+    scenarios.send_sigterm()
+    start(["READS=fail"])
+
+    client.reconnect("ann")
+    for request in [look_up("crime"), publish("crime", "true"), correct(id, "true")] {
+      expect kind(ask("ann", request)) == "unavailable"
+    }
+
+    expect kinds(subscribe("news", each("", id))) == ["unavailable"]
+  })
+}
