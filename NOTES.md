@@ -20,3 +20,10 @@
    correction is saved whole or not at all.
 5. Only a fact-checker can change what newsrooms show, and every verdict has a source.
 6. Somebody else's slow connection doesn't hold up mine.
+
+## Other rules that a user would notice
+- A correction is accepted even if its verdict reads the same as the one that it replaces.
+- A tombstone and its replacement have the same `by` and `at`. `at` is the server's clock, which may
+  be set back, so only positions give the order.
+- A subscriber that closes its sending side gets the events up to `caught_up`, and is then closed.
+- A request has 30 seconds to arrive once it has begun, and a shutdown waits 4 seconds at most.

@@ -1,3 +1,88 @@
 # Claim revision subscription server
-A TCP server that streams fact-check verdicts and their corrections to subscribers. It's being built
-to SPEC.md, and src/protocol.stet has the messages that it knows so far.
+A TCP server that streams fact-check verdicts and their corrections to newsrooms. A subscriber
+resumes from a saved cursor, and a verdict is always withdrawn before it's replaced.
+
+## Running it
+    stet build
+    CHECKERS=ann:use-a-long-random-token tmp/main --listen 127.0.0.1:9000 --data data
+
+`CHECKERS` lists the fact-checkers, as `name:token` pairs between commas. There's no TLS, so beyond
+a trusted network, put a TLS proxy in front. In another bash shell, publish a verdict and follow
+the feed:
+
+    exec 3<>/dev/tcp/127.0.0.1/9000
+    echo '{"type":"sign_in","token":"use-a-long-random-token"}' >&3
+    echo '{"type":"publish","claim":"crime-doubled","verdict":{"statement":"Crime has doubled","rating":"false","sources":["https://example.org/figures"]}}' >&3
+    echo '{"type":"subscribe"}' >&3
+    cat <&3
+
+## The protocol
+Each message is one line of JSON, with a `type`. A request has at most 65,536 bytes, and replies come
+in order. `?` marks a field that may be left out.
+
+| Request | Fields | Reply |
+|-|-|-|
+| `sign_in` | `token` | `signed_in`, with `name` |
+| `publish` | `claim`, `verdict`, `follows`? | `accepted`, with the verdict's `id` |
+| `correct` | `replaces`, `verdict`, `reason`? | `accepted`, with the replacement's `id` |
+| `retract` | `withdraws`, `reason`? | `accepted`, with the tombstone's `id` |
+| `look_up` | `claim` | the claim's latest event |
+| `subscribe` | `cursor`? | every event after the cursor, or from the start, and then live ones |
+
+| Event | Fields beside `id`, `claim`, `by` and `at` |
+|-|-|
+| `verdict` | `verdict`, and in a correction `replaces` |
+| `tombstone` | `withdraws`, `reason`, and in a correction `replaced_by` |
+
+- A **claim** is named by 1 to 256 visible ASCII characters, which are compared exactly.
+- A **verdict** has a `statement` (what was claimed), a `rating`, an `explanation`? and at least one
+  of `sources`. All are free text, so escape them before you display them.
+- An **id**, such as `7-15f69f91`, is an event's position and a random tag. A verdict is named by
+  its event's id, and a **cursor** is the id of the last event that you handled.
+
+**Fact-checkers** sign in before they publish, correct or retract, and `accepted` means that the
+change is on disk. A claim has at most one current verdict. To publish on a claim that was retracted,
+put the tombstone's id in `follows`. If a reply is lost, send the same request again: it can't take
+effect twice. If it's then refused, `look_up` shows where the claim stands.
+
+**Subscribers** don't sign in, and send nothing after `subscribe`. `{"type":"caught_up"}` comes
+whenever you've been sent everything, and every 15 seconds while nothing happens. Handle only whole
+lines, and when the connection ends, subscribe again with your cursor. A slow reader just falls
+behind, and one that reads nothing for a minute while events are waiting is disconnected.
+
+**An error** is `{"type":"error","code":…,"message":…}`. Any error ends a subscription.
+
+| Code | Meaning | Closes |
+|-|-|-|
+| `not_current` | that verdict has already been withdrawn | |
+| `unknown_verdict`, `unknown_claim` | there's no such verdict or claim | |
+| `already_published` | the claim has a current verdict, so correct that | |
+| `claim_changed` | `follows` is missing, or isn't the claim's latest tombstone | |
+| `unavailable` | storage is full or failing, and nothing was done | |
+| `outcome_unknown` | the change may have been saved, so send it again | |
+| `unknown_cursor` | it isn't from this history, as after a restore from a backup, so drop what you hold and start over | yes |
+| `bad_request`, `too_long` | the line isn't a request, or has an unknown field | yes |
+| `not_signed_in`, `bad_token`, `too_many_tries` | you aren't known as a fact-checker | yes |
+| `full`, `idle`, `shutting_down` | there's no room, a client that isn't subscribed was silent for 5 minutes, or the server is stopping | yes |
+
+## What's proved
+These are about the saved history, and take the store library's word for what its tables do.
+- An event is never changed or removed, and events are numbered with no gaps.
+- Between any two verdicts on one claim, there's a tombstone for the first.
+- A correction or a retraction passes the history's checks exactly when it names a verdict that no
+  tombstone has withdrawn, and then it withdraws that verdict. A correction adds just the tombstone
+  and then the new verdict. A refused change adds nothing.
+- A publish passes exactly when the claim has no events and there's no `follows`, or when `follows`
+  names the claim's newest event and that's a tombstone.
+- Reading after a position gives the very next events, in order, and at least one if there are any.
+
+The rest is only tested: that the feed sends what it reads from the right cursor, the JSON, signing
+in, that simultaneous changes take turns, slow readers, and that confirmed events survive a crash, a
+power failure or a bad disk. The limits on a request's fields are checked as it's read.
+
+## How it's built
+In src/, **history.stet** has the saved tables and the rules for changing them, and
+**history_spec.stet** the terms for their proofs. **events.stet** has the data, and **protocol.stet**
+its JSON. **talk.stet** answers requests, **feed.stet** serves a subscriber, and **access.stet**
+checks tokens. The tests there run the real main on a simulated network and disk, and test/load.py
+runs the built server.
