@@ -89,7 +89,8 @@ pub fn History.publish(
   claim if old @is_valid() { succeeds == old @is_open(claim_id, follows) }
   claim if fails { identical(self, old self) }
   claim if succeeds {
-    @last == old @last + 1 and @ends_with(result, claim_id, :verdict(verdict, none))
+    @last == old @last + 1
+      and @ends_with(result, Event { claim_id, stamp, body: :verdict(verdict, none) })
   }
 
   latest = @latest_on(claim_id)
@@ -103,6 +104,11 @@ pub fn History.retract(edit self, id: EventId, reason: Str, stamp: Stamp) -> Eve
   claim if old @is_valid() { @is_valid() and succeeds == old @stands(id) }
   claim if fails { identical(self, old self) }
   claim if succeeds { @last == old @last + 1 and @withdraws(@last, id.position) }
+  claim if succeeds {
+    body = Body.tombstone(Tombstone { withdraws: id, reason, replaced_by: none })
+    old @events.row(id.position) is some(withdrawn)
+      and @ends_with(result, Event { claim_id: withdrawn.claim_id, stamp, body })
+  }
 
   claim_id = @claim_of_current(id)
   tombstone = Tombstone { withdraws: id, reason, replaced_by: none }
@@ -126,9 +132,12 @@ pub fn History.correct(
     @last == old @last + 2 and @withdraws(@last - 1, id.position)
   }
 
+  // Both events are on the old verdict's claim, have this change's stamp, and name each other.
   claim if succeeds {
-    old @events.row(id.position) is some(replaced)
-      and @ends_with(result, replaced.claim_id, :verdict(verdict, id))
+    body = Body.tombstone(Tombstone { withdraws: id, reason, replaced_by: result })
+    old @events.row(id.position) is some(Event { claim_id, .. })
+      and @events.row(@last - 1) == Event { claim_id, stamp, body }
+      and @ends_with(result, Event { claim_id, stamp, body: :verdict(verdict, id) })
   }
 
   claim_id = @claim_of_current(id)

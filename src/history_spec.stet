@@ -40,12 +40,9 @@ spec fn History.is_open(self, claim_id: Text, seen: EventId?) -> Bool {
     }
 }
 
-// Whether the newest event is this one.
-spec fn History.ends_with(self, id: EventId, claim_id: Text, body: Body) -> Bool {
-  id.position == @last
-    and @has_id(id)
-    and @is_about(@last, claim_id)
-    and @events.row(@last)?.body == body
+// Whether the newest event is this one, and has this id.
+spec fn History.ends_with(self, id: EventId, event: Event) -> Bool {
+  id.position == @last and @has_id(id) and @events.row(@last) == event
 }
 
 spec fn History.has_no_gaps(self) -> Bool {

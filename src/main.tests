@@ -204,6 +204,23 @@ test "a correction is a tombstone and then its replacement, which name each othe
   })
 }
 
+test "each event is credited to whoever made the change, at the time that they made it" {
+  with_server(() => {
+    (author, corrector) = each(("ann", "bo"), ("bo", "ann"))
+    first = accept(author, publish("crime", "false"))
+    scenarios.move_clock(-48h)
+    second = accept(corrector, correct(first, "misleading"))
+    scenarios.move_clock(96h)
+    _ = accept(author, retract(second))
+
+    lines = events(subscribe("news"))
+    expect lines.map(line => field(line, "by")) == [author, corrector, corrector, author]
+    expect lines.map(line => copy field(line, "at").first_bytes(10))
+      == ["2027-03-01", "2027-02-27", "2027-02-27", "2027-03-03"]
+    expect field(lines[1], "at") == field(lines[2], "at")
+  })
+}
+
 test "only a current verdict can be corrected" {
   with_server(() => {
     first = accept("ann", publish("crime", "false"))
