@@ -24,9 +24,12 @@ pub History is saved_state.Stored {
     kept_events_fixed = tx.keeps_rule("an event is never changed or removed", events_are_fixed)
     proved require kept_events_fixed
 
-    // This reads every event, so it's only proved, and never runs.
+    // These read every event, so they're only proved, and never run.
     if not tx.skips_proof {
       proved require if before.is_valid() { after.is_valid() }
+      proved require if before.is_valid() and before.has_whole_corrections() {
+        after.has_whole_corrections()
+      }
     }
   }
 }
@@ -83,6 +86,7 @@ pub fn History.publish(
   stamp: Stamp,
 ) -> EventId fails Refusal {
   claim if old @is_valid() { @is_valid() }
+  claim if old @is_valid() and old @has_whole_corrections() { @has_whole_corrections() }
 
   // A claim's first verdict is always accepted, and no later one is unless it names the claim's
   // newest event and that's a tombstone.
@@ -102,6 +106,7 @@ pub fn History.publish(
 // Withdraws a current verdict, and returns the tombstone's id.
 pub fn History.retract(edit self, id: EventId, reason: Str, stamp: Stamp) -> EventId fails Refusal {
   claim if old @is_valid() { @is_valid() and succeeds == old @stands(id) }
+  claim if old @is_valid() and old @has_whole_corrections() { @has_whole_corrections() }
   claim if fails { identical(self, old self) }
   claim if succeeds { @last == old @last + 1 and @withdraws(@last, id.position) }
   claim if succeeds {
@@ -127,6 +132,7 @@ pub fn History.correct(
   // It's accepted exactly when the verdict stands, and afterward it doesn't. So of two corrections
   // of one verdict, only the first wins.
   claim if old @is_valid() { @is_valid() and succeeds == old @stands(id) }
+  claim if old @is_valid() and old @has_whole_corrections() { @has_whole_corrections() }
   claim if fails { identical(self, old self) }
   claim if succeeds {
     @last == old @last + 2 and @withdraws(@last - 1, id.position)

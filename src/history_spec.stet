@@ -95,6 +95,34 @@ spec fn History.is_valid(self) -> Bool {
     and @index_is_right()
 }
 
+// Neither half of a correction is there without the other: a tombstone that promises a replacement
+// is followed by it, and a replacement follows the tombstone that promised it. This isn't part of
+// `is_valid`, which also holds between a correction's two appends.
+spec fn History.has_whole_corrections(self) -> Bool {
+  every position: Int {
+    if @events.row(position) is some(event) {
+      match event.body {
+        :tombstone(tombstone) => tombstone.replaced_by is none or @is_correction_at(position)
+        :verdict(_, replaces) => replaces is none or @is_correction_at(position - 1)
+      }
+    }
+  }
+}
+
+// Whether the events at `position` and the one after are a tombstone and its replacement.
+spec fn History.is_correction_at(self, position: Int) -> Bool {
+  @events.row(position) is some(first)
+    and @events.row(position + 1) is some(second)
+    and first.body is :tombstone(tombstone)
+    and second.body is :verdict(_, replaces)
+    and replaces == tombstone.withdraws
+    and tombstone.replaced_by is some(id)
+    and id.position == position + 1
+    and @has_id(id)
+    and first.claim_id == second.claim_id
+    and first.stamp == second.stamp
+}
+
 // A tombstone may come next if it names its claim's current verdict, and a verdict if its claim has
 // none.
 spec fn History.may_come_next(self, event: Event) -> Bool {
@@ -107,4 +135,6 @@ spec fn History.may_come_next(self, event: Event) -> Bool {
   }
 }
 
-pub proof fn new_history_is_valid() { claim History {}.is_valid() }
+pub proof fn new_history_is_valid() {
+  claim History {}.is_valid() and History {}.has_whole_corrections()
+}
