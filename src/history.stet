@@ -47,6 +47,18 @@ pub fn History.find(self, id: EventId) -> Event? {
 
 // Returns a claim's current verdict, or the tombstone that retracted its last one.
 pub fn History.latest_on(self, claim_id: ClaimId) -> Entry? {
+  claim if @is_valid() { @is_newest_on(claim_id, result) }
+
+  // It's what an editor has to name next: a verdict that can be corrected or retracted, or else
+  // what a publish has to follow.
+  claim if @is_valid() {
+    if result is some(entry) and entry.event.body is :verdict(_, _) {
+      @stands(entry.id())
+    } else {
+      @is_open(claim_id, result?.id())
+    }
+  }
+
   position = try @latest.get(claim_id)
   Entry { position, event: @events.get(position) else panic("the history has no gaps") }
 }

@@ -40,6 +40,16 @@ spec fn History.is_open(self, claim_id: Text, seen: EventId?) -> Bool {
     }
 }
 
+// Whether `found` is the newest event on a claim, or is none because the claim has no events.
+pub spec fn History.is_newest_on(self, claim_id: Text, found: Entry?) -> Bool {
+  entry = found else return every position: Int { not @is_about(position, claim_id) }
+  @events.row(entry.position) == entry.event
+    and entry.event.claim_id == claim_id
+    and every later: Int {
+      if later > entry.position { not @is_about(later, claim_id) }
+    }
+}
+
 // Whether the newest event is this one, and has this id.
 spec fn History.ends_with(self, id: EventId, event: Event) -> Bool {
   id.position == @last and @has_id(id) and @events.row(@last) == event
@@ -88,7 +98,7 @@ spec fn History.index_is_right(self) -> Bool {
   }
 }
 
-spec fn History.is_valid(self) -> Bool {
+pub spec fn History.is_valid(self) -> Bool {
   @has_no_gaps()
     and @withdraws_before_replacing()
     and @tombstones_name_verdicts()

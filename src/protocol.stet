@@ -1,7 +1,7 @@
 // The messages on the wire. Each is one line of JSON, whose "type" says what it is. README.md
 // describes them for a client's author.
 import json { Json }
-import ./events { ClaimId, Entry, Event, EventId, Stamp, Tombstone, Verdict }
+import ./events { Body, ClaimId, Entry, Event, EventId, Stamp, Tombstone, Verdict }
 
 pub const max_request_size = 64 << 10
 
@@ -96,6 +96,8 @@ pub table Code      | explanation: Str                                    | ends
 pub fn problem(code: Code) -> Message { :error(Problem { code, message: code.explanation }) }
 
 pub fn event_message(entry: Entry) -> Message {
+  claim result.carries(entry)
+
   Event { claim_id, stamp: Stamp { by, at, .. }, body } = entry.event
   id = entry.id()
   match body {
@@ -109,3 +111,20 @@ pub fn event_message(entry: Entry) -> Message {
 pub fn Message.line(self) -> Text { "{json.encode(self)}\n" }
 
 pub fn Message.ends_connection(self) -> Bool { self is :error(it) and it.code.ends_connection }
+
+// ## Terms for claims
+
+pub spec fn Message.is_error(self, code: Code) -> Bool { self is :error(it) and it.code == code }
+
+// Whether a client could rebuild just this entry from the message.
+pub spec fn Message.carries(self, entry: Entry) -> Bool {
+  (id, claim_id, by, at, body) = match self {
+    :verdict(it) => (it.id, it.claim_id, it.by, it.at, Body.verdict(it.verdict, it.replaces))
+    :tombstone(TombstoneEvent { id, claim_id, by, at, withdraws, reason, replaced_by }) =>
+      (id, claim_id, by, at, Body.tombstone(Tombstone { withdraws, reason, replaced_by }))
+    else => return false
+  }
+
+  entry.position == id.position
+    and entry.event == Event { claim_id, stamp: Stamp { by, at, tag: id.tag }, body }
+}

@@ -5,9 +5,10 @@ import server/config
 import server/listener
 import server/marks
 import server/rules
+import server/saved_state
 import server/store
 import ./access { Checker }
-import ./events { ClaimId, EventId, Stamp }
+import ./events { ClaimId, Entry, EventId, Stamp }
 import ./feed
 import ./history { database, History, Refusal }
 import ./protocol { Accepted, Code, Message, Problem, SignedIn }
@@ -93,6 +94,19 @@ table code_for(refusal: Refusal) -> Code {
 }
 
 fn look_up(claim_id: ClaimId) -> Message {
+  // Unless the read fails, the reply is the claim's newest event in the history as it's now saved.
+  claim if store.read_state failed _ {
+    result.is_error(:unavailable)
+  } else {
+    last saved_state.Database<History>.state(_) returned saved
+      and if saved.is_valid() {
+        (result.is_error(:unknown_claim) and saved.is_newest_on(claim_id, none))
+          or any entry: Entry {
+            result.carries(entry) and saved.is_newest_on(claim_id, entry)
+          }
+      }
+  }
+
   latest = store.read_state(database.state(), history => history.latest_on(claim_id)) catch e {
     Log.line("can't read the history: {e}")
     return protocol.problem(:unavailable)
