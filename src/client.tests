@@ -1,5 +1,6 @@
 // A client for the scenes. It writes and reads plain JSON, and shares no code with the server.
 import json
+import tasks
 import server/scenarios { close, write_bytes }
 
 pub const settings: List<Text> = [
@@ -12,9 +13,30 @@ pub fn token(name: Str) -> Text { "{name}-0123456789abcdef" }
 
 // Returns the whole lines that arrive on the named connection, which stays open.
 fn exchange(connection: Str, text: Str, timeout: Duration) -> List<Text> {
-  received = write_bytes(connection, text, timeout).bytes().utf8_lossy()
-  parts = received.split('\n').list()
+  whole_lines(write_bytes(connection, text, timeout).bytes())
+}
+
+fn whole_lines(received: [u8]) -> List<Text> {
+  text = received.utf8_lossy()
+  parts = text.split('\n').list()
   parts[..parts.size - 1].map(line => copy line)
+}
+
+// Sends requests on a new connection, closes its sending side, and returns the lines that arrive
+// until the server closes it. Unlike a named connection, this one comes from the address that was
+// given to `fake_net.at`.
+pub fn send_all(requests: [Text]) -> List<Text> {
+  :ok(socket) = Net.connect("127.0.0.1", 8090) else panic("the server should be listening")
+  expect Net.write(socket, "{requests.join("\n")}\n") is :sent
+  Net.shutdown(socket)
+
+  var received = List<u8>()
+  outcome = tasks.within(10s, () => {
+    while Net.read(socket, edit received, 4096) is :ok(_) {}
+  })
+
+  expect outcome is :whole(_)
+  whole_lines(received)
 }
 
 // Sends a request, and returns its reply, which is empty if there wasn't one.

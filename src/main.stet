@@ -5,6 +5,7 @@ import cli
 import net
 import system
 import tasks
+import server/auth_throttle
 import server/config
 import server/listener
 import server/saved_state
@@ -14,6 +15,11 @@ import ./talk
 
 // Every change goes through the function that asks for a signed-in fact-checker.
 claim never uses saved_state.Database.change except [talk.save]
+
+// An event is only added for a connection that has shown a valid token, and in that token's name.
+claim before history.History.append(_, event) inside talk.handle_connection {
+  any auth_throttle.verify_token_text returned :valid(name) { name == event.stamp.by }
+}
 
 data Options is cli.Cli {
   listen: net.Address,  // where clients connect

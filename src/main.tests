@@ -1,4 +1,5 @@
 // These tests run the real main on a simulated network, disk and clock.
+import fake_net
 import tasks
 import server/scenarios { close, power_loss, set_disk_fault, start, wait, write_bytes }
 import ./client {
@@ -283,11 +284,63 @@ test "nobody changes the history without a fact-checker's token" {
   })
 }
 
+// Tries a token on a new connection, with a publish right behind it, and returns the one reply.
+fn guess(token: Str) -> Text {
+  replies = client.send_all([client.sign_in_request(token), publish("crime", "true")])
+  expect replies.size == 1
+  replies[0]
+}
+
+test "someone who keeps guessing is slowed down and never let in, and locks out nobody" {
+  with_server(() => {
+    fake_net.at("8.8.8.8")  // Only a public address is limited.
+    codes = List.filled_by(40, i => kind(guess("guess-{i}")))
+    expect codes == List<Text>.filled(30, "bad_token") + List<Text>.filled(10, "too_many_tries")
+    expect ids(subscribe("news")) == []
+
+    requests = [client.sign_in_request(client.token("bo")), publish("crime", "false")]
+    expect kinds(client.send_all(requests)) == ["signed_in", "accepted"]
+  })
+}
+
+test "a connection that signs in again acts as the later fact-checker, or is closed" {
+  with_server(() => {
+    sign_in("ann", "bo")
+    id = accept("ann", publish("crime", "false"))
+    expect field(ask("ann", look_up("crime")), "by") == "bo"
+
+    reply = write_bytes("ann", "{client.sign_in_request("wrong")}\n{retract(id)}\n", 1s)
+    expect kind(reply.bytes().utf8_lossy()) == "bad_token" and reply.is_closed()
+    expect ids(subscribe("news")) == [id]
+  })
+}
+
+test "a token that the operator has removed stops working at the restart" {
+  with_server(() => {
+    start(["CHECKERS=bo:{client.token("bo")}"])
+    expect kind(guess(client.token("ann"))) == "bad_token"
+  })
+}
+
+test "a refusal says nothing about the real tokens, or how close a guess was" {
+  with_server(() => {
+    real = client.token("ann")
+    guesses = ["", "ann", real[..real.size - 1], "{real}0", "{real} ", real.upper_ascii()]
+    refusals = guesses.map(token => guess(token))
+    expect refusals.all(refusal => refusal == refusals[0]) and kind(refusals[0]) == "bad_token"
+
+    start(["CHECKERS=cy:an-altogether-different-and-longer-token"])
+    expect guesses.map(token => guess(token)) == refusals
+  })
+}
+
 test "a token isn't saved or logged" {
   with_server(() => {
     since = scenarios.checkpoint()
     sign_in("again", "ann")
     _ = accept("again", publish("crime", "false"))
+    expect kind(guess("{client.token("ann")} ")) == "bad_token"
+    expect kind(ask("typo", client.sign_in_request(client.token("ann")) + "!")) == "bad_request"
     expect scenarios.count_writes_containing("Crime doubled") > 0
     expect scenarios.count_writes_containing(client.token("ann")) == 0
     expect since.places_reached(client.token("ann")) == []
