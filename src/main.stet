@@ -21,6 +21,12 @@ claim before history.History.append(_, event) inside talk.handle_connection {
   any auth_throttle.verify_token_text returned :valid(name) { name == event.stamp.by }
 }
 
+// An event's tag is 32 random bits that were drawn for its change, so that another history is very
+// unlikely to have the same id.
+claim before history.History.append(_, event) inside talk.save {
+  any Random.bytes returned drawn { drawn.be32(0) == event.stamp.tag }
+}
+
 data Options is cli.Cli {
   listen: net.Address,  // where clients connect
   data: cli.File?,      // the folder that holds the history (data by default)
