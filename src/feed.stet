@@ -3,9 +3,10 @@
 // events, and a slow reader has no queue to fill and no lock to hold.
 import error
 import server/listener
+import server/saved_state
 import server/store
-import ./events { EventId }
-import ./history { database }
+import ./events { Entry, EventId }
+import ./history { History, database }
 import ./protocol { Message, Problem }
 
 // A subscriber that stops reading holds this much in memory, and one more event.
@@ -25,15 +26,38 @@ pub fn follow(edit connection: listener.Connection, cursor: EventId?) {
 
 // If the server ends the subscription, this returns the message that says why.
 fn stream(edit connection: listener.Connection, cursor: EventId?) -> Message {
+  // Each batch starts where the one before it ended, and the first starts at the cursor.
+  claim before send_batch(_, sent) { has_reached(cursor, sent) }
+
+  // `caught_up` is only sent to a subscriber that has been sent all that's saved.
+  claim before send_caught_up(_) {
+    last saved_state.Database<History>.state(_) returned saved
+      and any sent: Size { has_reached(cursor, sent) and saved.last <= sent }
+  }
+
+  // Nothing else is sent, apart from the error at the end.
+  claim never uses network.io except [
+    send_batch,
+    send_caught_up,
+    listener.Connection.wait_for_input_or,
+  ]
+  claim if succeeds { result is :error(_) }
+  claim if succeeds {
+    result.is_error(:unknown_cursor) == start_position returned none
+  }
+
   var sent = start_position(cursor) else return protocol.problem(:unknown_cursor)
   loop {
+    invariant has_reached(cursor, sent)
+
     while sent < database.state().last {
+      invariant has_reached(cursor, sent)
+
       if listener.is_draining() { return protocol.problem(:shutting_down) }
       sent = send_batch(edit connection, sent)
     }
 
-    connection.send(Message.caught_up.line())
-    connection.mark_idle()
+    send_caught_up(edit connection)
     news = database.watch(history => history.last > sent)
     if connection.wait_for_input_or(news.key, heartbeat_interval, () => news.is_due()) is :input {
       return :error(Problem { code: :bad_request, message: "a subscriber can't send requests" })
@@ -41,7 +65,27 @@ fn stream(edit connection: listener.Connection, cursor: EventId?) -> Message {
   }
 }
 
+// Whether the subscriber's cursor was accepted, and it and the batches so far have led to
+// `position`.
+spec fn has_reached(cursor: EventId?, position: Size) -> Bool {
+  start_position(cursor) returned some(_)
+    and if send_batch called {
+      last send_batch returned end and end == position
+    } else {
+      position == (cursor?.position else 0)
+    }
+}
+
 fn start_position(cursor: EventId?) -> Size? {
+  // A cursor is accepted exactly when the saved history has an event with that id.
+  claim if succeeds {
+    match cursor {
+      none => result == 0
+      some(id) => last saved_state.Database<History>.state(_) returned saved
+        and result == if saved.has_id(id) { some(id.position) } else { none }
+    }
+  }
+
   id = cursor else return 0
   is_known = store.read_state(database.state(), history => history.find(id) is not none)
   if is_known { id.position } else { none }
@@ -49,8 +93,36 @@ fn start_position(cursor: EventId?) -> Size? {
 
 // Sends the next events after `sent`, and returns the position of the last of them.
 fn send_batch(edit connection: listener.Connection, sent: Size) -> Size {
+  claim before send_entries(_, entries) {
+    last saved_state.Database<History>.state(_) returned saved and saved.come_next(sent, entries)
+  }
+
+  claim send_entries.calls.size <= 1
+  claim if succeeds {
+    last send_entries(_, entries) returned _ and result == sent + entries.size
+  }
+
+  claim never uses network.io except [send_entries]
+
   entries = store.read_state(database.state(), history => history.entries_after(sent, batch_weight))
+  send_entries(edit connection, entries)
+  sent + entries.size
+}
+
+fn send_entries(edit connection: listener.Connection, entries: [Entry]) {
+  // The connection is given one line for each entry, in order, and a failure isn't hidden.
+  claim before listener.Connection.send(_, bytes) {
+    bytes == entries.flat_map(entry => protocol.event_message(entry).line().bytes)
+  }
+
+  claim listener.Connection.send.calls.size == 1
+  claim if succeeds { listener.Connection.send never failed }
+
   connection.send(entries.map(entry => protocol.event_message(entry).line()).join(""))
   connection.mark_idle()
-  sent + entries.size
+}
+
+fn send_caught_up(edit connection: listener.Connection) {
+  connection.send(Message.caught_up.line())
+  connection.mark_idle()
 }

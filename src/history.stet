@@ -65,12 +65,7 @@ pub fn History.latest_on(self, claim_id: ClaimId) -> Entry? {
 
 // Returns the next events after a position, stopping once they weigh `budget` or more.
 pub fn History.entries_after(self, position: Size, budget: Int) -> List<Entry> {
-  // These are the very next events, in order, and there's at least one unless the reader has all.
-  claim every i, entry in result {
-    entry.position == position + 1 + i and @events.row(entry.position) == entry.event
-  }
-
-  claim result.is_empty() == (position >= @last)
+  claim @come_next(position, result)
 
   var entries = List<Entry>(), weight = 0
   for next in position + 1..@last + 1 {

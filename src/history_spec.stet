@@ -10,7 +10,7 @@ spec fn History.is_about(self, position: Int, claim_id: Text) -> Bool {
   @events.row(position) is some(event) and event.claim_id == claim_id
 }
 
-spec fn History.has_id(self, id: EventId) -> Bool {
+pub spec fn History.has_id(self, id: EventId) -> Bool {
   @events.row(id.position) is some(event) and event.stamp.tag == id.tag
 }
 
@@ -38,6 +38,14 @@ spec fn History.is_open(self, claim_id: Text, seen: EventId?) -> Bool {
     and every later: Int {
       if later > id.position { not @is_about(later, claim_id) }
     }
+}
+
+// Whether these are the very next events after `position`, in order, and there's at least one
+// unless the history has no more.
+pub spec fn History.come_next(self, position: Int, entries: [Entry]) -> Bool {
+  entries.is_empty() == (position >= @last) and every i, entry in entries {
+    entry.position == position + 1 + i and @events.row(entry.position) == entry.event
+  }
 }
 
 // Whether `found` is the newest event on a claim, or is none because the claim has no events.
