@@ -22,6 +22,24 @@ pub const options: listener.Options = listener.Options {
 }
 
 pub fn handle_connection(edit connection: listener.Connection, tokens: config.Tokens) {
+  // Whatever is done was asked for on this connection, with just those fields.
+  claim before History.publish(_, claim_id, follows, verdict, _) {
+    was_requested(:publish(protocol.Publish { claim_id, follows, verdict }))
+  }
+
+  claim before History.correct(_, replaces, reason, verdict, _) {
+    was_requested(:correct(protocol.Correct { replaces, reason, verdict }))
+  }
+
+  claim before History.retract(_, withdraws, reason, _) {
+    was_requested(:retract(protocol.Retract { withdraws, reason }))
+  }
+
+  claim before look_up(claim_id) { was_requested(:look_up(protocol.LookUp { claim_id })) }
+  claim before feed.stream(_, cursor) {
+    was_requested(:subscribe(protocol.Subscribe { cursor })) and feed.stream never called
+  }
+
   var checker: Checker? = none
   loop {
     connection.mark_idle()  // A shutdown doesn't wait for a connection that is between requests.
@@ -51,6 +69,10 @@ pub fn handle_connection(edit connection: listener.Connection, tokens: config.To
   }
 }
 
+spec fn was_requested(request: protocol.Request) -> Bool {
+  any protocol.parse returned parsed { parsed == request }
+}
+
 fn sign_in(edit checker: Checker?, socket: net.Conn, token: Str, tokens: config.Tokens) -> Message {
   signed_in = access.sign_in(socket, token, tokens) catch e {
     return protocol.problem(match e {
@@ -69,6 +91,11 @@ fn save(
   checker: Checker?,
   change: pure fn(edit History, Stamp) -> EventId fails Refusal allowing marks.Rows,
 ) -> Message {
+  // A change is confirmed exactly when the store has saved it, and with the id that it was given.
+  claim (result is :accepted(_)) == saved_state.Database.change returned _
+  claim if result is :accepted(it) { saved_state.Database<History>.change<EventId> returned it.id }
+  claim saved_state.Database.change.calls.size <= 1
+
   author = checker else return protocol.problem(:not_signed_in)
   tag = Random.bytes(4).be32(0) else panic("four bytes make a u32")
   id = database.change(rules.no_caller(), (history, tx) => {
