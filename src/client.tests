@@ -1,5 +1,6 @@
 // A client for the scenes. It writes and reads plain JSON, and shares no code with the server.
 import json
+import net
 import tasks
 import server/scenarios { close, write_bytes }
 
@@ -22,12 +23,18 @@ fn whole_lines(received: [u8]) -> List<Text> {
   parts[..parts.size - 1].map(line => copy line)
 }
 
-// Sends requests on a new connection, closes its sending side, and returns the lines that arrive
-// until the server closes it. Unlike a named connection, this one comes from the address that was
-// given to `fake_net.at`.
-pub fn send_all(requests: [Text]) -> List<Text> {
+// Sends requests on a new connection, and reads nothing. Unlike a named connection, this one comes
+// from the address that was given to `fake_net.at`.
+pub fn open(requests: [Text]) -> net.Conn {
   :ok(socket) = Net.connect("127.0.0.1", 8090) else panic("the server should be listening")
   expect Net.write(socket, "{requests.join("\n")}\n") is :sent
+  socket
+}
+
+// Like `open`, but then closes its sending side, and returns the lines that arrive until the server
+// closes the connection.
+pub fn send_all(requests: [Text]) -> List<Text> {
+  socket = open(requests)
   Net.shutdown(socket)
 
   var received = List<u8>()

@@ -414,16 +414,40 @@ test "a subscriber that stops reading holds up nobody, and later gets everything
     expect ids(receive("fast")) == published
     expect scenarios.checkpoint().at - since.at < 3000
 
-    wait(30s)
+    wait(57s)
     expect ids(receive("slow")) == published
   })
 }
 
-test "a subscriber that never reads is dropped, and can resume" {
+test "a fact-checker who stops reading, or stops partway through a request, holds up nobody" {
+  with_server(() => {
+    _ = accept("ann", publish("large", "x".repeat(60_000)))
+    unread = List.filled(5, [look_up("large"), publish("taxes", "true")].join("\n"))
+    stalled = client.open([client.sign_in_request(client.token("bo"))] + unread)
+    _ = write_bytes("bo", publish("rent", "true").first_bytes(40), 1s)
+
+    since = scenarios.checkpoint()
+    id = accept("ann", publish("crime", "false"))
+    expect ids(subscribe("news")).last() == id
+    expect scenarios.checkpoint().at - since.at < 1000
+    Net.close(stalled)
+  })
+}
+
+test "a subscriber that closes its sending side gets all up to caught_up, and is then closed" {
+  with_server(() => {
+    published = publish_large_verdicts()
+    lines = client.send_all([client.subscription(published[0])])
+    expect ids(lines) == published[1..]
+    expect lines.size == published.size and kinds(lines).last() == "caught_up"
+  })
+}
+
+test "a subscriber that reads nothing for a minute is dropped, and can resume" {
   with_server(() => {
     _ = subscribe("slow")
     published = publish_large_verdicts()
-    wait(2m)
+    wait(61s)
     handled = ids(receive("slow"))
     expect handled.size < published.size
     expect handled + ids(subscribe("again", handled.last() else "")) == published
@@ -448,7 +472,52 @@ test "a stalled subscriber doesn't stop a shutdown" {
     since = scenarios.checkpoint()
     scenarios.send_sigterm()
     expect since.exit_codes() == [0]
-    expect scenarios.checkpoint().at - since.at < 5000
+    expect scenarios.checkpoint().at - since.at <= 4000
+  })
+}
+
+test "a shutdown ends a replay between events, and the subscriber can resume" {
+  with_server(() => {
+    _ = subscribe("slow")
+    published = publish_large_verdicts()
+    (_, lines) = tasks.all(scenarios.send_sigterm, () => {
+      wait(1s)
+      receive("slow")
+    })
+
+    expect kinds(lines).last() == "shutting_down"
+
+    start([])
+    handled = ids(lines[..lines.size - 1])
+    expect handled.size < published.size
+    expect handled + ids(subscribe("again", handled.last() else "")) == published
+  })
+}
+
+// ## Time limits
+
+test "a request has 30 seconds to arrive, even if it keeps trickling in" {
+  with_server(() => {
+    (pause, outcome) = each((8s, "accepted"), (10s, "idle"))
+    request = publish("crime", "false")
+
+    // Each of these writes also listens for a second, so they take 27 or 33 seconds in all.
+    for i in 0..3 {
+      expect write_bytes("ann", request[i..i + 1], 1s).bytes() == []
+      wait(pause)
+    }
+
+    expect kind(ask("ann", request[3..])) == outcome
+    expect ids(subscribe("news")).size == if outcome == "accepted" { 1 } else { 0 }
+  })
+}
+
+test "a client that isn't subscribed may be silent for 5 minutes" {
+  with_server(() => {
+    wait(5m - 3s)
+    expect receive("ann") == []
+    wait(3s)
+    expect kinds(receive("ann")) == ["idle"]
   })
 }
 
