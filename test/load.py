@@ -3,21 +3,36 @@
 requests and many clients. The test runner sets PROGRAM and PORT."""
 import json
 import os
+import resource
 import socket
 import subprocess
+import time
 from concurrent.futures import ThreadPoolExecutor
 
 PORT = int(os.environ["PORT"])
 TOKEN = "0123456789abcdef0123456789abcdef"
 MAX_REQUEST_SIZE = 65536
+MAX_OPEN_FILES = 256  # low enough to fill the server
 
 
-def start_server():
-    server = subprocess.Popen(
-        [os.environ["PROGRAM"], "--listen", f"127.0.0.1:{PORT}", "--data", "data"],
-        env={**os.environ, "CHECKERS": f"ann:{TOKEN}"},
+def launch(port=PORT, checkers=f"ann:{TOKEN}", **options):
+    return subprocess.Popen(
+        [os.environ["PROGRAM"], "--listen", f"127.0.0.1:{port}", "--data", "data"],
+        env={**os.environ, "CHECKERS": checkers},
         stdout=subprocess.PIPE,
+        **options,
     )
+
+
+def exit_code(server):
+    try:
+        return server.wait(20)
+    finally:
+        server.kill()
+
+
+def start_server(**options):
+    server = launch(**options)
     assert server.stdout.readline().startswith(b"listening")
     return server
 
@@ -55,6 +70,10 @@ def editor():
 
 def subscriber(cursor=None):
     return Client({"type": "subscribe", "cursor": cursor})
+
+
+def position(id):
+    return int(id.split("-")[0])
 
 
 def verdict(sources=("https://a.test/1",)):
@@ -105,6 +124,47 @@ def check_largest_requests(cursor):
     return ids[-1]
 
 
+def check_half_closed_subscriber(newest):
+    """One that closes its sending side at once still gets all 13 MB, and is then closed."""
+    client = subscriber()
+    client.socket.shutdown(socket.SHUT_WR)
+    *events, last = [json.loads(line) for line in client.lines]
+    assert last == {"type": "caught_up"}
+    assert [position(event["id"]) for event in events] == list(range(1, position(newest) + 1))
+
+
+def check_data_is_exclusive():
+    """A second server can't fork the history, and nor can another user read or write it."""
+    assert exit_code(launch(port=PORT + 1)) == 3
+    for folder, _, names in os.walk("data"):
+        for path in [folder] + [os.path.join(folder, name) for name in names]:
+            assert os.stat(path).st_mode & 0o077 == 0, path
+
+
+def limit_open_files():
+    resource.setrlimit(resource.RLIMIT_NOFILE, (MAX_OPEN_FILES, MAX_OPEN_FILES))
+
+
+def check_full_server():
+    """A full server turns newcomers away, serves those it has, and recovers when one leaves."""
+    ann, audience = editor(), []
+    cursor = ann.ask(publish("before-the-crowd"))["id"]
+    while (first := (client := subscriber(cursor)).receive())["type"] == "caught_up":
+        audience.append(client)
+    assert first["code"] == "full" and client.lines.read() == b""
+    assert len(audience) > MAX_OPEN_FILES / 2
+
+    newest = ann.ask(publish("during-the-crowd"))["id"]
+    assert all(client.events(1)[0]["id"] == newest for client in audience)
+
+    audience.pop().socket.shutdown(socket.SHUT_RDWR)
+    deadline = time.monotonic() + 20
+    while (first := subscriber(cursor).receive()).get("code") == "full":
+        assert time.monotonic() < deadline
+        time.sleep(0.1)
+    assert first["id"] == newest
+
+
 def publish_until_cut_off(name):
     client, confirmed = editor(), []
     try:
@@ -122,15 +182,20 @@ def check_resumed(cursor, seen, confirmed):
 
     assert history[: len(seen)] == seen
     assert set(confirmed) <= {event["id"] for event in history}
-    first = int(cursor.split("-")[0]) + 1
-    positions = [int(event["id"].split("-")[0]) for event in history]
+    first = position(cursor) + 1
+    positions = [position(event["id"]) for event in history]
     assert positions == list(range(first, first + len(history)))
 
 
 def main():
+    # An empty token would let anyone sign in.
+    assert exit_code(launch(checkers="ann:")) == 2
+
     server = start_server()
     try:
         cursor = check_largest_requests(check_racing_editors())
+        check_half_closed_subscriber(cursor)
+        check_data_is_exclusive()
 
         with ThreadPoolExecutor(8) as pool:
             writers = [pool.submit(publish_until_cut_off, f"writer-{i}") for i in range(8)]
@@ -139,8 +204,9 @@ def main():
             finally:
                 server.kill()
                 server.wait()
-        server = start_server()
+        server = start_server(preexec_fn=limit_open_files)
         check_resumed(cursor, seen, [id for writer in writers for id in writer.result()])
+        check_full_server()
 
         server.terminate()
         assert server.wait(10) == 0
