@@ -561,6 +561,42 @@ test "whatever fails, a correction happens whole and once, and a subscriber miss
   })
 }
 
+// A loser may be refused on the strength of a change that's still being saved. If that change were
+// then lost, both editors would believe that the verdict had been withdrawn, and it would stand.
+test "whatever fails as two editors correct at once, what each is told is true" {
+  with_server(() => {
+    first = accept("ann", publish("crime", "false"))
+    replies = simulate(() => tasks.map(editors, name => ask(name, correct(first, "by {name}"))))
+
+    cut_power_and_restart()
+    saved = events(subscribe("news", first))
+    expect saved.is_empty() or kinds(saved) == ["tombstone", "verdict"]
+    winner = saved.last().map(line => field(line, "by"))
+    for i, reply in replies {
+      match kind(reply) {
+        "accepted" => expect winner == editors[i] and ids(saved)[1] == field(reply, "id")
+        "not_current" => expect winner == editors[1 - i]
+        "unavailable" => expect winner != editors[i]
+        else => expect reply == "" or kind(reply) == "outcome_unknown"
+      }
+    }
+  })
+}
+
+test "an event that's damaged on the disk is neither served nor dropped" {
+  with_server(() => {
+    for rating in ["false", "unproven", "true"] { _ = accept("ann", publish(rating, rating)) }
+    scenarios.kill()
+    for path, contents in scenarios.main_host().edit_disk(disk => copy disk.files) {
+      if contents.contains("unproven") {
+        scenarios.write_file(path, contents.replace("unproven", "disputed"))
+      }
+    }
+
+    expect scenarios.run_command("--listen 127.0.0.1:8090").exit_code == 4
+  })
+}
+
 // Like main, but with READS=fail, no saved event can be read.
 fn main_with_failing_reads() -> u8 {
   {
