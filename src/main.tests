@@ -44,6 +44,19 @@ test "a change that can't be saved isn't confirmed" {
   })
 }
 
+test "a change whose sync fails may have been saved, and sending it again saves it just once" {
+  with_server(() => {
+    set_disk_fault(:error)
+    expect kind(ask("ann", publish("crime", "false"))) == "outcome_unknown"
+    scenarios.kill()
+    set_disk_fault(:ok)
+    restart_on("data")
+
+    expect kind(ask("ann", publish("crime", "false"))) is "accepted" | "already_published"
+    expect kinds(subscribe("news")) == ["verdict", "caught_up"]
+  })
+}
+
 test "a bad line closes the connection, and the lines after it aren't run" {
   with_server(() => {
     bad = each(("hello", "bad_request"), ("x".repeat(65_537), "too_long"))
