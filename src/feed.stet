@@ -123,6 +123,8 @@ fn send_entries(edit connection: listener.Connection, entries: [Entry]) {
 }
 
 fn send_caught_up(edit connection: listener.Connection) {
+  claim before listener.Connection.send(_, bytes) { bytes == Message.caught_up.line().bytes }
+
   connection.send(Message.caught_up.line())
   connection.mark_idle()
 }

@@ -16,7 +16,12 @@ import ./talk
 // Every change goes through the function that asks for a signed-in fact-checker.
 claim never uses saved_state.Database.change except [talk.save]
 
-// An event is only added for a connection that has shown a valid token, and in that token's name.
+// No change of any kind is made except for a connection that has shown a valid token.
+claim before saved_state.Database.change(_, _, _) inside talk.handle_connection {
+  auth_throttle.verify_token_text returned :valid(_)
+}
+
+// An event is credited to the owner of such a token.
 claim before history.History.append(_, event) inside talk.handle_connection {
   any auth_throttle.verify_token_text returned :valid(name) { name == event.stamp.by }
 }
