@@ -48,8 +48,6 @@ fn stream(edit connection: listener.Connection, cursor: EventId?) -> Message {
 
   var sent = start_position(cursor) else return protocol.problem(:unknown_cursor)
   loop {
-    invariant has_reached(cursor, sent)
-
     while sent < database.state().last {
       invariant has_reached(cursor, sent)
 
