@@ -7,6 +7,8 @@
   operator, and any of them may correct or retract any verdict. Anyone who can connect may subscribe.
 - **May a retracted claim get a new verdict?** Here it may, if the request names the retraction.
   Otherwise a publish that was sent again after a lost reply could bring back a retracted verdict.
+- **Should subscribers be able to fill the server?** Anyone may subscribe and stay for good, and no
+  room is kept for fact-checkers, so one who connects to a full server gets `full` too.
 - **How long is history kept?** Any cursor has to work, so no event is ever removed.
 
 ## Rules that must always hold
@@ -27,3 +29,7 @@
   be set back, so only positions give the order.
 - A subscriber that closes its sending side gets the events up to `caught_up`, and is then closed.
 - A request has 30 seconds to arrive once it has begun, and a shutdown waits 4 seconds at most.
+- A connection that signs in again acts as the later fact-checker, or is closed if the token is wrong.
+- After 30 wrong tokens, a public address gets `too_many_tries`, and one more try every 2 seconds.
+  Tokens of 16 bytes or more are always checked and private addresses aren't limited, so behind a
+  proxy nobody is. Tokens have to be long and random.

@@ -63,22 +63,57 @@ behind, and one that reads nothing for a minute while events are waiting is disc
 | `unknown_cursor` | it isn't from this history, as after a restore from a backup, so drop what you hold and start over | yes |
 | `bad_request`, `too_long` | the line isn't a request, or has an unknown field | yes |
 | `not_signed_in`, `bad_token`, `too_many_tries` | you aren't known as a fact-checker | yes |
-| `full`, `idle`, `shutting_down` | there's no room, a client that isn't subscribed was silent for 5 minutes, or the server is stopping | yes |
+| `full`, `idle`, `shutting_down` | there's no room, a client that isn't subscribed was silent for 5 minutes or too slow over a request, or the server is stopping | yes |
 
 ## What's proved
-These are about the saved history, and take the store library's word for what its tables do.
+**The saved history.** The first three hold after every change, including any that's added later.
 - An event is never changed or removed, and events are numbered with no gaps.
 - Between any two verdicts on one claim, there's a tombstone for the first.
+- No change saves half of a correction. Its tombstone and replacement are adjacent, name each other,
+  and have the same claim, `by` and `at`.
 - A correction or a retraction passes the history's checks exactly when it names a verdict that no
-  tombstone has withdrawn, and then it withdraws that verdict. A correction adds just the tombstone
-  and then the new verdict. A refused change adds nothing.
+  tombstone has withdrawn, and then it withdraws that verdict.
 - A publish passes exactly when the claim has no events and there's no `follows`, or when `follows`
   names the claim's newest event and that's a tombstone.
-- Reading after a position gives the very next events, in order, and at least one if there are any.
+- A change adds just its own events, with the verdict, reason, name and time that it was given. A
+  refused one adds nothing.
 
-The rest is only tested: that the feed sends what it reads from the right cursor, the JSON, signing
-in, that simultaneous changes take turns, slow readers, and that confirmed events survive a crash, a
-power failure or a bad disk. The limits on a request's fields are checked as it's read.
+**Requests.**
+- Nothing is changed unless that connection has shown a valid token, and `by` names the owner of a
+  token that it showed. That it's the latest one is only tested.
+- A publish, correction, retraction, look-up or subscription has just the fields of a request that
+  came on that connection. That each request is run once and in order is only tested.
+- The reply to a change is `accepted` exactly when the store says that it's saved. That its `id` is
+  the new event's, and which error a failure gets, are only tested.
+- Unless the read fails, `look_up` answers with the claim's newest event, or `unknown_claim` if it
+  has none. That event is a verdict that can be corrected, or else the tombstone to put in `follows`.
+
+**The feed.**
+- Unless the read fails, a cursor is accepted exactly when the history has an event with that id.
+  An id's tag is 32 random bits, so one from another history passes about once in 4 billion tries.
+- The events that are handed to a subscriber's connection are the saved ones, from just after its
+  cursor, in order, with none skipped or repeated. Each message has its event's fields.
+- `caught_up` is only sent when the subscriber has been sent all that's saved. That the feed keeps
+  going, and wakes at once for a new event, is only tested.
+
+**Where the proofs stop.** They take the libraries' word for what the store's tables hold, which
+tokens are valid, and that bytes which are handed to a connection leave in order. They begin at a
+parsed request, and end at a message, so the JSON is only tested. They're about a history that this
+server built from nothing, since startup doesn't check the rules against the files. They don't say
+that a request never panics or hangs.
+
+**Checked as it runs:** the limits on a request's size and fields, such as that a verdict has a
+source, and once more that a change leaves the old events alone.
+
+**Only tested,** beside what's named above:
+- Simultaneous changes take turns, and each editor is told the truth even if the disk fails.
+- Confirmed events survive a crash, a power failure or a bad disk, and none is sent before it's on
+  disk. The server won't start on a log whose middle is damaged, or on a folder that's in use.
+- After a restore from a copy of the stopped server's folder, the lost events' cursors are refused.
+- A slow or stalled client holds up nobody, and a full server keeps serving those that it has.
+- The time limits, shutdown, and the limit on wrong tokens.
+- A token isn't saved or logged, and a refusal doesn't depend on the real tokens. How long a refusal
+  takes isn't tested.
 
 ## How it's built
 In src/, **history.stet** has the saved tables and the rules for changing them, and
