@@ -29,7 +29,7 @@
   be set back, so only positions give the order.
 - A subscriber that closes its sending side gets the events up to `caught_up`, and is then closed.
 - A request has 30 seconds to arrive once it has begun, and a shutdown waits 4 seconds at most.
-- A connection that signs in again acts as the later fact-checker, or is closed if the token is wrong.
+- A connection that signs in again acts as the later fact-checker, or is closed for a wrong token.
 - After 30 wrong tokens, a public address gets `too_many_tries`, and one more try every 2 seconds.
   Tokens of 16 bytes or more are always checked and private addresses aren't limited, so behind a
   proxy nobody is. Tokens have to be long and random.

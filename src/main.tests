@@ -536,6 +536,16 @@ test "a client that isn't subscribed may be silent for 5 minutes" {
 
 // ## Failures
 
+// One of the faults is a shutdown, whose goodbye comes last, and is neither a reply nor an event.
+fn before_goodbye(lines: [Text]) -> List<Text> {
+  has_goodbye = kinds(lines).last() == "shutting_down"
+  copy lines[..lines.size - if has_goodbye { 1 } else { 0 }]
+}
+
+fn ask_during_faults(connection: Str, request: Str) -> Text {
+  before_goodbye(ask(connection, request).lines().map(line => copy line)).join("\n")
+}
+
 test "a subscriber isn't sent an event until it's on disk" {
   with_server(() => {
     _ = subscribe("news")
@@ -546,14 +556,16 @@ test "a subscriber isn't sent an event until it's on disk" {
   })
 }
 
-// This runs many times, each with a different fault inside `simulate`: a crash, a power loss, a
-// full disk or a failed sync, at each write and sync in turn.
-test "whatever fails, a correction happens whole and once, and a subscriber misses nothing" {
+// With no `replay`, this runs many times, each with a different fault inside `simulate`: a crash, a
+// power loss, a full disk or a failed sync, at each write and sync in turn.
+fn correct_under_faults(replay: Str) {
   with_server(() => {
     first = accept("ann", publish("crime", "false"))
     _ = subscribe("news")
     request = correct(first, "true")
-    (reply, seen) = simulate(() => (ask("ann", request), events(receive("news"))))
+    (reply, seen) = simulate(replay: replay, () => {
+      (ask_during_faults("ann", request), events(before_goodbye(receive("news"))))
+    })
 
     // The editor may not know what happened, and so sends the request again.
     client.reconnect("ann")
@@ -574,12 +586,24 @@ test "whatever fails, a correction happens whole and once, and a subscriber miss
   })
 }
 
+test "whatever fails, a correction happens whole and once, and a subscriber misses nothing" {
+  correct_under_faults(replay: "")
+}
+
+test "a subscriber misses nothing of a correction that's made during a shutdown" {
+  correct_under_faults(
+    replay: "random_fault(step, 1), random_fault(step, 2), order(3498327648), dice(95496251183)"
+  )
+}
+
 // A loser may be refused on the strength of a change that's still being saved. If that change were
 // then lost, both editors would believe that the verdict had been withdrawn, and it would stand.
-test "whatever fails as two editors correct at once, what each is told is true" {
+fn race_corrections_under_faults(replay: Str) {
   with_server(() => {
     first = accept("ann", publish("crime", "false"))
-    replies = simulate(() => tasks.map(editors, name => ask(name, correct(first, "by {name}"))))
+    replies = simulate(replay: replay, () => {
+      tasks.map(editors, name => ask_during_faults(name, correct(first, "by {name}")))
+    })
 
     cut_power_and_restart()
     saved = events(subscribe("news", first))
@@ -594,6 +618,16 @@ test "whatever fails as two editors correct at once, what each is told is true" 
       }
     }
   })
+}
+
+test "whatever fails as two editors correct at once, what each is told is true" {
+  race_corrections_under_faults(replay: "")
+}
+
+test "two editors who correct at once during a shutdown are told the truth" {
+  race_corrections_under_faults(
+    replay: "random_fault(step, 1), random_fault(step, 4), order(3381684000), dice(845421)"
+  )
 }
 
 test "an event that's damaged on the disk is neither served nor dropped" {
