@@ -146,7 +146,8 @@ def limit_open_files():
 
 
 def check_full_server():
-    """A full server turns newcomers away, serves those it has, and recovers when one leaves."""
+    """A server that's full of subscribers turns more away, but still lets a fact-checker in. It
+    serves those it has, and recovers when one leaves."""
     ann, audience = editor(), []
     cursor = ann.ask(publish("before-the-crowd"))["id"]
     while (first := (client := subscriber(cursor)).receive())["type"] == "caught_up":
@@ -154,7 +155,8 @@ def check_full_server():
     assert first["code"] == "full" and client.lines.read() == b""
     assert len(audience) > MAX_OPEN_FILES / 2
 
-    newest = ann.ask(publish("during-the-crowd"))["id"]
+    latecomer = editor()
+    newest = latecomer.ask(publish("during-the-crowd"))["id"]
     assert all(client.events(1)[0]["id"] == newest for client in audience)
 
     audience.pop().socket.shutdown(socket.SHUT_RDWR)
