@@ -13,7 +13,7 @@ pub const settings: List<Text> = [
 pub fn token(name: Str) -> Text { "{name}-0123456789abcdef" }
 
 // Returns the whole lines that arrive on the named connection, which stays open.
-fn exchange(connection: Str, text: Str, timeout: Duration) -> List<Text> {
+pub fn exchange(connection: Str, text: Str, timeout: Duration) -> List<Text> {
   whole_lines(write_bytes(connection, text, timeout).bytes())
 }
 

@@ -37,11 +37,11 @@ data Options is cli.Cli {
   data: cli.File?,      // the folder that holds the history (data by default)
 }
 
-fn run_listener(address: net.Address, tokens: config.Tokens) {
+fn run_listener(address: net.Address, tokens: config.Tokens, limits: listener.Options) {
   has_listened = listener.serve(
     address.host,
     address.port,
-    talk.options,
+    limits,
     port => Console.line("listening on {address.line_with_port(port)}"),
     connection => talk.handle_connection(edit connection, tokens),
     talk.send_goodbye,
@@ -57,6 +57,6 @@ fn main() {
   tokens = config.tokens_from_env("CHECKERS")
   folder: Path = options.data?.path() else "data"
   with saved_state.Store = saved_state_disk.open_in(database, folder) {
-    database.upkeep().run(() => run_listener(options.listen, tokens))
+    database.upkeep().run(() => run_listener(options.listen, tokens, talk.options))
   }
 }

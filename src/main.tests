@@ -507,6 +507,64 @@ test "a shutdown ends a replay between events, and the subscriber can resume" {
   })
 }
 
+// ## A full server
+
+const few_connections = 4
+
+// Like main, but with room for only a few connections.
+fn main_with_little_room() -> u8 {
+  {
+    options = cli.read<Options>("verdicts")
+    tokens = config.tokens_from_env("CHECKERS")
+    limits = listener.Options { ..talk.options, max_connections: few_connections }
+    with saved_state.Store = saved_state_disk.open_in(database, "data") {
+      database.upkeep().run(() => run_listener(options.listen, tokens, limits))
+    }
+  } catch _ {
+    return 1
+  }
+
+  0
+}
+
+// What the next client with no token does, unless it's the oldest one's turn to leave.
+type Stranger = subscribes | looks_up | looks_up_and_subscribes | is_silent | trails_off | leaves
+type Crowd = List<Stranger> where it.size <= 12
+
+test "whatever strangers do with their connections, a fact-checker gets in" (crowd: Crowd) {
+  scenarios.run(main_with_little_room, settings: client.settings, () => {
+    var served = Deque<Text>()
+    for i, stranger in crowd {
+      name = "stranger-{i}"
+      (text, answers): (Text, List<Text>) = match stranger {
+        :subscribes => ("{client.subscription("")}\n", ["caught_up"])
+        :looks_up => ("{look_up("rent")}\n", ["unknown_claim"])
+        :looks_up_and_subscribes =>
+          ("{look_up("rent")}\n{client.subscription("")}\n", ["unknown_claim", "caught_up"])
+        :is_silent => ("", [])
+        :trails_off => (look_up("rent"), [])
+        :leaves => {
+          if served.pop_front() is some(oldest) { close(oldest) }
+          continue
+        }
+      }
+
+      // Strangers can have all the room but the one connection that's kept back.
+      replies = kinds(client.exchange(name, text, 1s))
+      if not answers.is_empty() {
+        has_room = served.size < few_connections - 1
+        expect replies == if has_room { answers } else { ["full"] }
+        if has_room { served.push_back(name) } else { close(name) }
+      }
+
+      wait(6s)  // A new client has 5 seconds to speak before another can take its place.
+    }
+
+    sign_in("ann", "ann")
+    _ = accept("ann", publish("crime", "false"))
+  })
+}
+
 // ## Time limits
 
 test "a request has 30 seconds to arrive, even if it keeps trickling in" {
@@ -654,7 +712,7 @@ fn main_with_failing_reads() -> u8 {
     // An event's key is a small integer, so it has a zero byte.
     if Env.get("READS") == "fail" { opened.fail_reads("\0") }
     with saved_state.Store = edit opened {
-      database.upkeep().run(() => run_listener(options.listen, tokens))
+      database.upkeep().run(() => run_listener(options.listen, tokens, talk.options))
     }
   } catch _ {
     return 1
