@@ -7,8 +7,8 @@
   operator, and any of them may correct or retract any verdict. Anyone who can connect may subscribe.
 - **May a retracted claim get a new verdict?** Here it may, if the request names the retraction.
   Otherwise a publish that was sent again after a lost reply could bring back a retracted verdict.
-- **Should subscribers be able to fill the server?** Anyone may subscribe and stay for good, and no
-  room is kept for fact-checkers, so one who connects to a full server gets `full` too.
+- **Should newsrooms have to sign in?** Anyone may subscribe and stay for good, so strangers can
+  take all the room that there is for subscribers, and a newsroom that then connects gets `full`.
 - **How long is history kept?** Any cursor has to work, so no event is ever removed.
 
 ## Rules that must always hold
@@ -22,12 +22,15 @@
    correction is saved whole or not at all.
 5. Only a fact-checker can change what newsrooms show, and every verdict has a source.
 6. Somebody else's slow connection doesn't hold up mine.
+7. However many subscribers there are, a fact-checker can get in to correct a verdict.
 
 ## Other rules that a user would notice
 - A correction is accepted even if its verdict reads the same as the one that it replaces.
 - A tombstone and its replacement have the same `by` and `at`. `at` is the server's clock, which may
   be set back, so only positions give the order.
 - A subscriber that closes its sending side gets the events up to `caught_up`, and is then closed.
+- A 32nd of the connections are kept for fact-checkers. Once the rest are taken, a new connection
+  gets `full` unless it begins with `sign_in`.
 - A request has 30 seconds to arrive once it has begun, and a shutdown waits 4 seconds at most.
 - A connection that signs in again acts as the later fact-checker, or is closed for a wrong token.
 - After 30 wrong tokens, a public address gets `too_many_tries`, and one more try every 2 seconds.

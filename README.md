@@ -110,7 +110,8 @@ source, and once more that a change leaves the old events alone.
 - Confirmed events survive a crash, a power failure or a bad disk, and none is sent before it's on
   disk. The server won't start on a log whose middle is damaged, or on a folder that's in use.
 - After a restore from a copy of the stopped server's folder, the lost events' cursors are refused.
-- A slow or stalled client holds up nobody, and a full server keeps serving those that it has.
+- A slow or stalled client holds up nobody. A server that's full of subscribers keeps serving them,
+  and lets a fact-checker in.
 - The time limits, shutdown, and the limit on wrong tokens.
 - A token isn't saved or logged, and a refusal doesn't depend on the real tokens. How long a refusal
   takes isn't tested.

@@ -11,6 +11,7 @@ import server/listener
 import server/saved_state
 import server/saved_state_disk
 import ./history { database }
+import ./seats { Seats }
 import ./talk
 
 // Every change goes through the function that asks for a signed-in fact-checker.
@@ -38,15 +39,17 @@ data Options is cli.Cli {
 }
 
 fn run_listener(address: net.Address, tokens: config.Tokens, limits: listener.Options) {
-  has_listened = listener.serve(
-    address.host,
-    address.port,
-    limits,
-    port => Console.line("listening on {address.line_with_port(port)}"),
-    connection => talk.handle_connection(edit connection, tokens),
-    talk.send_goodbye,
-  )
-  if not has_listened { tasks.quit(1) }
+  with Seats = seats.Hall(limits.effective_max_connections()) {
+    has_listened = listener.serve(
+      address.host,
+      address.port,
+      limits,
+      port => Console.line("listening on {address.line_with_port(port)}"),
+      connection => talk.handle_connection(edit connection, tokens),
+      talk.send_goodbye,
+    )
+    if not has_listened { tasks.quit(1) }
+  }
 }
 
 // The exit code is 2 for a bad setting, 3 if the data is in use, 4 if it's damaged, and 1 for any

@@ -12,6 +12,7 @@ import ./events { ClaimId, Entry, EventId, Stamp }
 import ./feed
 import ./history { database, History, Refusal }
 import ./protocol { Accepted, Code, Message, Problem, SignedIn }
+import ./seats { Seat, Seats }
 
 pub const options: listener.Options = listener.Options {
   idle_timeout: 5m,
@@ -40,7 +41,7 @@ pub fn handle_connection(edit connection: listener.Connection, tokens: config.To
     was_requested(:subscribe(protocol.Subscribe { cursor })) and feed.stream never called
   }
 
-  var checker: Checker? = none
+  var checker: Checker? = none, seat: Seat? = none
   loop {
     connection.mark_idle()  // A shutdown doesn't wait for a connection that is between requests.
     line = connection.read_line(protocol.max_request_size)
@@ -48,6 +49,11 @@ pub fn handle_connection(edit connection: listener.Connection, tokens: config.To
     // A bad line closes the connection, since the client may be speaking some other protocol.
     request = protocol.parse(line) catch e {
       return connection.send(Message.error(Problem { code: :bad_request, message: "{e}" }).line())
+    }
+
+    if checker is none and seat is none and request is not :sign_in(_) {
+      seat = Seats.take_seat()
+      if seat is none { return connection.send(protocol.problem(:full).line()) }
     }
 
     reply = match request {

@@ -2,6 +2,7 @@
 """Runs the built server, for what a simulation can't show: real sockets, a real kill, the largest
 requests and many clients. The test runner sets PROGRAM and PORT."""
 import json
+import math
 import os
 import resource
 import socket
@@ -11,6 +12,7 @@ from concurrent.futures import ThreadPoolExecutor
 
 PORT = int(os.environ["PORT"])
 TOKEN = "0123456789abcdef0123456789abcdef"
+SIGN_IN = {"type": "sign_in", "token": TOKEN}
 MAX_REQUEST_SIZE = 65536
 MAX_OPEN_FILES = 256  # low enough to fill the server
 
@@ -63,7 +65,7 @@ class Client:
 
 
 def editor():
-    client = Client({"type": "sign_in", "token": TOKEN})
+    client = Client(SIGN_IN)
     assert client.receive()["type"] == "signed_in"
     return client
 
@@ -158,6 +160,13 @@ def check_full_server():
     latecomer = editor()
     newest = latecomer.ask(publish("during-the-crowd"))["id"]
     assert all(client.events(1)[0]["id"] == newest for client in audience)
+
+    # The room that's kept back is a 32nd, and fact-checkers can fill that too.
+    editors = [ann, latecomer]
+    while (first := (client := Client(SIGN_IN)).receive())["type"] == "signed_in":
+        editors.append(client)
+    assert first["code"] == "full" and client.lines.read() == b""
+    assert len(editors) == math.ceil((len(editors) + len(audience)) / 32)
 
     audience.pop().socket.shutdown(socket.SHUT_RDWR)
     deadline = time.monotonic() + 20
