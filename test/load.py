@@ -5,6 +5,7 @@ import json
 import math
 import os
 import resource
+import selectors
 import socket
 import subprocess
 import time
@@ -17,9 +18,9 @@ MAX_REQUEST_SIZE = 65536
 MAX_OPEN_FILES = 256  # low enough to fill the server
 
 
-def launch(port=PORT, checkers=f"ann:{TOKEN}", **options):
+def launch(port=PORT, checkers=f"ann:{TOKEN}", data="data", **options):
     return subprocess.Popen(
-        [os.environ["PROGRAM"], "--listen", f"127.0.0.1:{port}", "--data", "data"],
+        [os.environ["PROGRAM"], "--listen", f"127.0.0.1:{port}", "--data", data],
         env={**os.environ, "CHECKERS": checkers},
         stdout=subprocess.PIPE,
         **options,
@@ -176,6 +177,40 @@ def check_full_server():
     assert first["id"] == newest
 
 
+def read_until_answered(crowd, client):
+    """Reads all that the crowd is sent until the client has a reply, and returns how many bytes."""
+    with selectors.DefaultSelector() as selector:
+        for each in crowd + [client]:
+            selector.register(each.socket, selectors.EVENT_READ)
+        total = 0
+        while client.socket not in (ready := [key.fileobj for key, _ in selector.select(60)]):
+            assert ready
+            total += sum(len(each.recv(1 << 20)) for each in ready)
+        return total
+
+
+def check_busy_server(history_size):
+    """While 200 newsrooms catch up, a fact-checker who connects doesn't wait in line behind them.
+    The wait is measured in what they're sent meanwhile, so the machine's speed doesn't matter."""
+    crowd = [subscriber() for _ in range(200)]
+    ann = Client(SIGN_IN)
+    share_sent = read_until_answered(crowd, ann) / (len(crowd) * history_size)
+    assert ann.receive()["type"] == "signed_in"
+    assert share_sent < 1 / 4, share_sent
+
+
+def check_crowds():
+    server = start_server(data="crowds")
+    try:
+        ann, sources = editor(), ["s"] * 13_000
+        for i in range(100):
+            assert ann.ask(publish(f"claim-{i}", sources=sources))["type"] == "accepted"
+        check_busy_server(history_size=100 * len(json.dumps(sources, separators=",:")))
+    finally:
+        server.kill()
+        server.wait()
+
+
 def publish_until_cut_off(name):
     client, confirmed = editor(), []
     try:
@@ -201,6 +236,7 @@ def check_resumed(cursor, seen, confirmed):
 def main():
     # An empty token would let anyone sign in.
     assert exit_code(launch(checkers="ann:")) == 2
+    check_crowds()
 
     server = start_server()
     try:
