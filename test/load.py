@@ -1,6 +1,7 @@
 #!/usr/bin/env python3
 """Runs the built server, for what a simulation can't show: real sockets, a real kill, the largest
 requests and many clients. The test runner sets PROGRAM and PORT."""
+import contextlib
 import json
 import math
 import os
@@ -40,14 +41,24 @@ def start_server(**options):
     return server
 
 
+@contextlib.contextmanager
+def running(**options):
+    server = start_server(**options)
+    try:
+        yield
+    finally:
+        server.kill()
+        server.wait()
+
+
 class Client:
-    def __init__(self, opening):
+    def __init__(self, *opening):
         self.socket = socket.create_connection(("127.0.0.1", PORT), timeout=60)
         self.lines = self.socket.makefile("rb")
-        self.send(opening)
+        self.send(*opening)
 
-    def send(self, request):
-        self.socket.sendall(json.dumps(request).encode() + b"\n")
+    def send(self, *requests):
+        self.socket.sendall(b"".join(json.dumps(each).encode() + b"\n" for each in requests))
 
     def receive(self):
         return json.loads(self.lines.readline())
@@ -189,26 +200,31 @@ def read_until_answered(crowd, client):
         return total
 
 
-def check_busy_server(history_size):
-    """While 200 newsrooms catch up, a fact-checker who connects doesn't wait in line behind them.
+def ways_to_read(ids):
+    """The requests for each way that a stranger can read these events, on claims "0", "1"…"""
+    return {
+        "subscribe": [{"type": "subscribe"}],
+        "resume": [{"type": "subscribe", "cursor": ids[0]}],
+        "look_up": [{"type": "look_up", "claim": f"{i}"} for i in range(len(ids))],
+    }
+
+
+def check_busy_server():
+    """While 200 clients read the whole history, a fact-checker who connects doesn't wait for them.
     The wait is measured in what they're sent meanwhile, so the machine's speed doesn't matter."""
-    crowd = [subscriber() for _ in range(200)]
-    ann = Client(SIGN_IN)
-    share_sent = read_until_answered(crowd, ann) / (len(crowd) * history_size)
-    assert ann.receive()["type"] == "signed_in"
-    assert share_sent < 1 / 4, share_sent
+    sources = ["s"] * 13_000
+    with running(data="busy"):
+        ann = editor()
+        ids = [ann.ask(publish(f"{i}", sources=sources))["id"] for i in range(100)]
 
-
-def check_crowds():
-    server = start_server(data="crowds")
-    try:
-        ann, sources = editor(), ["s"] * 13_000
-        for i in range(100):
-            assert ann.ask(publish(f"claim-{i}", sources=sources))["type"] == "accepted"
-        check_busy_server(history_size=100 * len(json.dumps(sources, separators=",:")))
-    finally:
-        server.kill()
-        server.wait()
+    history_size = len(ids) * len(json.dumps(sources, separators=",:"))
+    for way, requests in ways_to_read(ids).items():
+        with running(data="busy"):
+            crowd = [Client(*requests) for _ in range(200)]
+            ann = Client(SIGN_IN)
+            share_sent = read_until_answered(crowd, ann) / (len(crowd) * history_size)
+            assert ann.receive()["type"] == "signed_in", way
+            assert share_sent < 1 / 4, (way, share_sent)
 
 
 def publish_until_cut_off(name):
@@ -236,7 +252,7 @@ def check_resumed(cursor, seen, confirmed):
 def main():
     # An empty token would let anyone sign in.
     assert exit_code(launch(checkers="ann:")) == 2
-    check_crowds()
+    check_busy_server()
 
     server = start_server()
     try:
