@@ -31,6 +31,8 @@
 - A subscriber that closes its sending side gets the events up to `caught_up`, and is then closed.
 - A 32nd of the connections are kept for fact-checkers. Once the rest are taken, a new connection
   gets `full` unless it begins with `sign_in`.
+- Subscribers and look-ups take turns at reading, and changes don't wait for them. So while many
+  newsrooms catch up, a live event waits for one batch to go to each of them.
 - A request has 30 seconds to arrive once it has begun, and a shutdown waits 4 seconds at most.
 - A connection that signs in again acts as the later fact-checker, or is closed for a wrong token.
 - After 30 wrong tokens, a public address gets `too_many_tries`, and one more try every 2 seconds.

@@ -111,7 +111,7 @@ source, and once more that a change leaves the old events alone.
   disk. The server won't start on a log whose middle is damaged, or on a folder that's in use.
 - After a restore from a copy of the stopped server's folder, the lost events' cursors are refused.
 - A slow or stalled client holds up nobody. A server that's full of subscribers keeps serving them,
-  and lets a fact-checker in.
+  and lets a fact-checker in. So does one that's busy with hundreds of replays.
 - The time limits, shutdown, and the limit on wrong tokens.
 - A token isn't saved or logged, and a refusal doesn't depend on the real tokens. How long a refusal
   takes isn't tested.

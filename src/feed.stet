@@ -4,10 +4,10 @@
 import error
 import server/listener
 import server/saved_state
-import server/store
 import ./events { Entry, EventId }
 import ./history { History, database }
 import ./protocol { Message, Problem }
+import ./reads
 
 // A subscriber that stops reading holds this much in memory, and one more event.
 const batch_weight = 32 << 10
@@ -85,7 +85,7 @@ fn start_position(cursor: EventId?) -> Size? {
   }
 
   id = cursor else return 0
-  is_known = store.read_state(database.state(), history => history.find(id) is not none)
+  is_known = reads.in_turn(history => history.find(id) is not none)
   if is_known { id.position } else { none }
 }
 
@@ -102,7 +102,7 @@ fn send_batch(edit connection: listener.Connection, sent: Size) -> Size {
 
   claim never uses network.io except [send_entries]
 
-  entries = store.read_state(database.state(), history => history.entries_after(sent, batch_weight))
+  entries = reads.in_turn(history => history.entries_after(sent, batch_weight))
   send_entries(edit connection, entries)
   sent + entries.size
 }

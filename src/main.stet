@@ -10,12 +10,17 @@ import server/config
 import server/listener
 import server/saved_state
 import server/saved_state_disk
+import server/store
 import ./history { database }
+import ./reads
 import ./seats { Seats }
 import ./talk
 
 // Every change goes through the function that asks for a signed-in fact-checker.
 claim never uses saved_state.Database.change except [talk.save]
+
+// Every read waits for its turn, apart from a subscriber's watch for news.
+claim never uses store.read_state except [reads.in_turn, saved_state.Database.watch]
 
 // No change of any kind is made except for a connection that has shown a valid token.
 claim before saved_state.Database.change(_, _, _) inside talk.handle_connection {

@@ -12,6 +12,7 @@ import ./events { ClaimId, Entry, EventId, Stamp }
 import ./feed
 import ./history { database, History, Refusal }
 import ./protocol { Accepted, Code, Message, Problem, SignedIn }
+import ./reads
 import ./seats { Seat, Seats }
 
 pub const options: listener.Options = listener.Options {
@@ -140,7 +141,7 @@ fn look_up(claim_id: ClaimId) -> Message {
       }
   }
 
-  latest = store.read_state(database.state(), history => history.latest_on(claim_id)) catch e {
+  latest = reads.in_turn(history => history.latest_on(claim_id)) catch e {
     Log.line("can't read the history: {e}")
     return protocol.problem(:unavailable)
   }

@@ -1,0 +1,21 @@
+// Anyone may read the history, and a short request can ask for all of it. So reads take turns. If
+// they all ran side by side, the listener would find the core overloaded, and keep every new
+// client waiting or turn it away, even a fact-checker.
+import tasks
+import server/marks
+import server/slots
+import server/store
+import ./history { History, database }
+
+// Waits for a turn, and then runs `read` on the history as it's saved by then.
+pub inline fn in_turn<T: Copy + Owned>(read: pure fn(History) -> T allowing marks.Rows) -> T {
+  wait_for_turn()
+  store.read_state(database.state(), read)
+}
+
+// Lets one reader through each time that the other tasks have had a chance to run, and gives
+// addresses equal shares. A reader that's through holds nothing, so a slow disk read delays no
+// other. A shutdown may end the wait early, and the read then just goes ahead.
+fn wait_for_turn() {
+  _ = slots.run_when_free("reads", () => 1, forever, () => tasks.sleep(0s))
+}
