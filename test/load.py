@@ -19,10 +19,10 @@ MAX_REQUEST_SIZE = 65536
 MAX_OPEN_FILES = 256  # low enough to fill the server
 
 
-def launch(port=PORT, checkers=f"ann:{TOKEN}", data="data", **options):
+def launch(port=PORT, checkers=f"ann:{TOKEN}", data="data", settings={}, **options):
     return subprocess.Popen(
         [os.environ["PROGRAM"], "--listen", f"127.0.0.1:{port}", "--data", data],
-        env={**os.environ, "CHECKERS": checkers},
+        env={**os.environ, "CHECKERS": checkers, **settings},
         stdout=subprocess.PIPE,
         **options,
     )
@@ -227,6 +227,20 @@ def check_busy_server():
             assert share_sent < 1 / 4, (way, share_sent)
 
 
+def check_stalled_crowd():
+    """A server with little memory is nearly filled by clients that ask for everything and don't
+    read. Nobody loses a connection over it, and each gets everything once it does read."""
+    with running(data="stalled", settings={"STET_MEMORY": "32M"}):  # room for 64 connections
+        ann = editor()
+        ids = [ann.ask(publish(f"{i}", sources=["s"] * 13_000))["id"] for i in range(100)]
+        crowd = [subscriber() for _ in range(60)]
+
+        # Readers take turns, so by the time that this one is done, the others have all stalled.
+        assert [event["id"] for event in subscriber().events(len(ids))] == ids
+        for client in crowd:
+            assert all(id.encode() in client.lines.readline() for id in ids)
+
+
 def publish_until_cut_off(name):
     client, confirmed = editor(), []
     try:
@@ -253,6 +267,7 @@ def main():
     # An empty token would let anyone sign in.
     assert exit_code(launch(checkers="ann:")) == 2
     check_busy_server()
+    check_stalled_crowd()
 
     server = start_server()
     try:
