@@ -227,18 +227,32 @@ def check_busy_server():
             assert share_sent < 1 / 4, (way, share_sent)
 
 
-def check_stalled_crowd():
+# Verdicts that take far more room in memory than on the wire, far less, and about the same.
+LARGE_VERDICTS = {
+    "sources": verdict(sources=["s"] * 13_000),
+    "escapes": {**verdict(), "explanation": "\x01" * 10_800},
+    "text": {**verdict(), "explanation": "x" * 65_000},
+}
+
+
+def check_stalled_crowd(shape):
     """A server with little memory is nearly filled by clients that ask for everything and don't
     read. Nobody loses a connection over it, and each gets everything once it does read."""
-    with running(data="stalled", settings={"STET_MEMORY": "32M"}):  # room for 64 connections
+    with running(data=shape):
         ann = editor()
-        ids = [ann.ask(publish(f"{i}", sources=["s"] * 13_000))["id"] for i in range(100)]
-        crowd = [subscriber() for _ in range(60)]
+        requests = [{**publish(f"{i}"), "verdict": LARGE_VERDICTS[shape]} for i in range(100)]
+        ids = [ann.ask(request)["id"] for request in requests]
 
-        # Readers take turns, so by the time that this one is done, the others have all stalled.
-        assert [event["id"] for event in subscriber().events(len(ids))] == ids
-        for client in crowd:
-            assert all(id.encode() in client.lines.readline() for id in ids)
+    for way, requests in ways_to_read(ids).items():
+        with running(data=shape, settings={"STET_MEMORY": "32M"}):  # room for 64 connections
+            crowd = [Client(*requests) for _ in range(60)]
+
+            # Readers take turns, so by the time that this one is done, the others have stalled.
+            assert [event["id"] for event in subscriber().events(len(ids))] == ids, way
+            assert editor().ask(publish(way))["type"] == "accepted", way
+            for client in crowd:
+                for id in ids[1:] if way == "resume" else ids:
+                    assert id.encode() in client.lines.readline(), way
 
 
 def publish_until_cut_off(name):
@@ -267,7 +281,8 @@ def main():
     # An empty token would let anyone sign in.
     assert exit_code(launch(checkers="ann:")) == 2
     check_busy_server()
-    check_stalled_crowd()
+    for shape in LARGE_VERDICTS:
+        check_stalled_crowd(shape)
 
     server = start_server()
     try:
