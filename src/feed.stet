@@ -91,33 +91,48 @@ fn start_position(cursor: EventId?) -> Size? {
 
 // Sends the next events after `sent`, and returns the position of the last of them.
 fn send_batch(edit connection: listener.Connection, sent: Size) -> Size {
-  claim before send_entries(_, entries) {
-    last saved_state.Database<History>.state(_) returned saved and saved.come_next(sent, entries)
+  // The connection is given that batch's lines, once, and a failure isn't hidden.
+  claim before listener.Connection.send(_, bytes) {
+    last read_batch(sent) returned batch and bytes == batch.lines.bytes
   }
 
-  claim send_entries.calls.size <= 1
+  claim listener.Connection.send.calls.size <= 1
   claim if succeeds {
-    last send_entries(_, entries) returned _ and result == sent + entries.size
+    listener.Connection.send returned _
+      and last read_batch(sent) returned batch
+      and result == batch.end
   }
 
-  claim never uses network.io except [send_entries]
+  claim read_batch.calls.size == 1
+  claim never uses network.io except [listener.Connection.send]
 
-  entries = reads.in_turn(history => history.entries_after(sent, batch_weight))
-  send_entries(edit connection, entries)
-  sent + entries.size
+  batch = read_batch(sent)
+  connection.send(batch.lines)
+  connection.mark_idle()
+  batch.end
 }
 
-fn send_entries(edit connection: listener.Connection, entries: [Entry]) {
-  // The connection is given one line for each entry, in order, and a failure isn't hidden.
-  claim before listener.Connection.send(_, bytes) {
-    bytes == entries.flat_map(entry => protocol.event_message(entry).line().bytes)
+// A batch may wait a long time for its subscriber, so it has just the text of its events. An event
+// itself can take ten times as much memory. `end` is the position of the last one.
+data Batch { lines: Text, end: Size }
+
+fn read_batch(sent: Size) -> Batch {
+  claim if succeeds {
+    last saved_state.Database<History>.state(_) returned saved
+      and last lines_of(entries) returned lines
+      and saved.come_next(sent, entries)
+      and result == Batch { lines, end: sent + entries.size }
   }
 
-  claim listener.Connection.send.calls.size == 1
-  claim if succeeds { listener.Connection.send never failed }
+  entries = reads.in_turn(history => history.entries_after(sent, batch_weight))
+  Batch { lines: lines_of(entries), end: sent + entries.size }
+}
 
-  connection.send(entries.map(entry => protocol.event_message(entry).line()).join(""))
-  connection.mark_idle()
+fn lines_of(entries: [Entry]) -> Text {
+  // There's one line for each entry, in order.
+  claim result.bytes == entries.flat_map(entry => protocol.event_message(entry).line().bytes)
+
+  entries.map(entry => protocol.event_message(entry).line()).join("")
 }
 
 fn send_caught_up(edit connection: listener.Connection) {

@@ -45,34 +45,41 @@ pub fn handle_connection(edit connection: listener.Connection, tokens: config.To
   var checker: Checker? = none, seat: Seat? = none
   loop {
     connection.mark_idle()  // A shutdown doesn't wait for a connection that is between requests.
-    line = connection.read_line(protocol.max_request_size)
 
-    // A bad line closes the connection, since the client may be speaking some other protocol.
-    request = protocol.parse(line) catch e {
-      return connection.send(Message.error(Problem { code: :bad_request, message: "{e}" }).line())
+    // Only the reply's text outlives this block. The send may wait a long time for the client, and
+    // a request or an event can take ten times as much memory as its line.
+    (text, is_last) = {
+      line = connection.read_line(protocol.max_request_size)
+
+      // A bad line closes the connection, since the client may be speaking some other protocol.
+      request = protocol.parse(line) catch e {
+        return connection.send(Message.error(Problem { code: :bad_request, message: "{e}" }).line())
+      }
+
+      if checker is none and seat is none and request is not :sign_in(_) {
+        seat = Seats.take_seat()
+        if seat is none { return connection.send(protocol.problem(:full).line()) }
+      }
+
+      reply = match request {
+        :sign_in(it) => sign_in(edit checker, connection.socket, it.token, tokens)
+        :publish(it) => save(checker, (history, stamp) => {
+          history.publish(it.claim_id, it.follows, it.verdict, stamp)
+        })
+        :correct(it) => save(checker, (history, stamp) => {
+          history.correct(it.replaces, it.reason, it.verdict, stamp)
+        })
+        :retract(it) =>
+          save(checker, (history, stamp) => { history.retract(it.withdraws, it.reason, stamp) })
+        :look_up(it) => look_up(it.claim_id)
+        :subscribe(it) => return feed.follow(edit connection, it.cursor)
+      }
+
+      (reply.line(), reply.ends_connection())
     }
 
-    if checker is none and seat is none and request is not :sign_in(_) {
-      seat = Seats.take_seat()
-      if seat is none { return connection.send(protocol.problem(:full).line()) }
-    }
-
-    reply = match request {
-      :sign_in(it) => sign_in(edit checker, connection.socket, it.token, tokens)
-      :publish(it) => save(checker, (history, stamp) => {
-        history.publish(it.claim_id, it.follows, it.verdict, stamp)
-      })
-      :correct(it) => save(checker, (history, stamp) => {
-        history.correct(it.replaces, it.reason, it.verdict, stamp)
-      })
-      :retract(it) =>
-        save(checker, (history, stamp) => { history.retract(it.withdraws, it.reason, stamp) })
-      :look_up(it) => look_up(it.claim_id)
-      :subscribe(it) => return feed.follow(edit connection, it.cursor)
-    }
-
-    connection.send(reply.line())
-    if reply.ends_connection() { return }
+    connection.send(text)
+    if is_last { return }
   }
 }
 

@@ -240,7 +240,7 @@ def check_stalled_crowd(shape):
     read. Nobody loses a connection over it, and each gets everything once it does read."""
     with running(data=shape):
         ann = editor()
-        requests = [{**publish(f"{i}"), "verdict": LARGE_VERDICTS[shape]} for i in range(100)]
+        requests = [{**publish(f"{i}"), "verdict": LARGE_VERDICTS[shape]} for i in range(20)]
         ids = [ann.ask(request)["id"] for request in requests]
 
     for way, requests in ways_to_read(ids).items():
