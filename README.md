@@ -85,6 +85,9 @@ behind, and one that reads nothing for a minute while events are waiting is disc
   came on that connection. That each request is run once and in order is only tested.
 - The reply to a change is `accepted` exactly when the store says that it's saved. That its `id` is
   the new event's, and which error a failure gets, are only tested.
+- The reply to a change or a look-up is handed to the connection before the next request is read.
+- Nothing is read for a client unless it has signed in or was given one of the seats for those who
+  haven't. That the seats leave room for fact-checkers is only tested.
 - Unless the read fails, `look_up` answers with the claim's newest event, or `unknown_claim` if it
   has none. That event is a verdict that can be corrected, or else the tombstone to put in `follows`.
 

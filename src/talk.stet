@@ -42,6 +42,24 @@ pub fn handle_connection(edit connection: listener.Connection, tokens: config.To
     was_requested(:subscribe(protocol.Subscribe { cursor })) and feed.stream never called
   }
 
+  // The client is sent what `save` or `look_up` answered, before its next request is read.
+  claim before listener.Connection.read_line(_, _) {
+    after save(_, _) returned reply { was_sent(reply) }
+  }
+
+  claim before listener.Connection.read_line(_, _) {
+    after look_up(_) returned reply { was_sent(reply) }
+  }
+
+  // No confirmation is written but the one that the latest `save` gave.
+  claim before Message.line(message) {
+    if message is :accepted(_) { last save returned reply and reply == message }
+  }
+
+  // Nothing is read for a client unless it has signed in or been given a seat.
+  claim before look_up(_) { is_admitted() }
+  claim before feed.follow(_, _) { is_admitted() }
+
   var checker: Checker? = none, seat: Seat? = none
   loop {
     connection.mark_idle()  // A shutdown doesn't wait for a connection that is between requests.
@@ -81,6 +99,14 @@ pub fn handle_connection(edit connection: listener.Connection, tokens: config.To
     connection.send(text)
     if is_last { return }
   }
+}
+
+spec fn was_sent(message: Message) -> Bool {
+  any listener.Connection.send(_, bytes) returned _ { bytes == message.line().bytes }
+}
+
+spec fn is_admitted() -> Bool {
+  access.sign_in returned _ or Seats.take_seat returned some(_)
 }
 
 spec fn was_requested(request: protocol.Request) -> Bool {
