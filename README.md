@@ -66,9 +66,10 @@ behind, and one that reads nothing for a minute while events are waiting is disc
 | `full`, `idle`, `shutting_down` | there's no room, a client that isn't subscribed was silent for 5 minutes or too slow over a request, or the server is stopping | yes |
 
 ## What's proved
-**The saved history.** The first three hold after every change, including any that's added later.
+**The saved history.** The first four hold after every change, including any that's added later.
 - An event is never changed or removed, and events are numbered with no gaps.
 - Between any two verdicts on one claim, there's a tombstone for the first.
+- No verdict is withdrawn twice.
 - No change saves half of a correction. Its tombstone and replacement are adjacent, name each other,
   and have the same claim, `by` and `at`.
 - A correction or a retraction passes the history's checks exactly when it names a verdict that no

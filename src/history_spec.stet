@@ -94,6 +94,17 @@ spec fn History.tombstones_name_verdicts(self) -> Bool {
   }
 }
 
+// No verdict is withdrawn twice, so of all who try to correct or retract it, only one can win.
+spec fn History.withdraws_only_once(self) -> Bool {
+  every target: Int {
+    every first: Int {
+      every second: Int {
+        if @withdraws(first, target) and @withdraws(second, target) { first == second }
+      }
+    }
+  }
+}
+
 spec fn History.index_is_right(self) -> Bool {
   is_newest = every position: Int {
     if @events.row(position) is some(event) {
@@ -110,6 +121,7 @@ pub spec fn History.is_valid(self) -> Bool {
   @has_no_gaps()
     and @withdraws_before_replacing()
     and @tombstones_name_verdicts()
+    and @withdraws_only_once()
     and @index_is_right()
 }
 
