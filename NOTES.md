@@ -9,6 +9,10 @@
   Otherwise a publish that was sent again after a lost reply could bring back a retracted verdict.
 - **Should newsrooms have to sign in?** Anyone may subscribe and stay for good, so strangers can
   take all the room that there is for subscribers, and a newsroom that then connects gets `full`.
+- **Should fact-checkers have a port of their own?** They share one with everybody, so a flood of
+  new connections can still take the room that's kept for them, for as long as it goes on.
+- **Does a source have to be a link?** Here it's any text that isn't all whitespace, even one
+  invisible character.
 - **How long is history kept?** Any cursor has to work, so no event is ever removed.
 
 ## Rules that must always hold

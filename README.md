@@ -16,6 +16,12 @@ the feed:
     echo '{"type":"subscribe"}' >&3
     cat <&3
 
+- After the first start, set `DATA_THERE=1`. Without it, a mistyped `--data` begins an empty history,
+  and every newsroom is told to drop what it holds.
+- Allow the server at least 1,024 open files. With 256, a flood of connections can leave the store
+  with none, and changes then stall or get `unavailable`.
+- Stop the server before you copy its folder. A copy made while it's being written may not start.
+
 ## The protocol
 Each message is one line of JSON, with a `type`. A request has at most 65,536 bytes, and replies come
 in order. `?` marks a field that may be left out.
@@ -47,8 +53,9 @@ effect twice. If it's then refused, `look_up` shows where the claim stands.
 
 **Subscribers** don't sign in, and send nothing after `subscribe`. `{"type":"caught_up"}` comes
 whenever you've been sent everything, and every 15 seconds while nothing happens. Handle only whole
-lines, and when the connection ends, subscribe again with your cursor. A slow reader just falls
-behind, and one that reads nothing for a minute while events are waiting is disconnected.
+lines, and when the connection ends, subscribe again with your cursor. A slow reader falls
+behind. It's disconnected if events are waiting and its system reports no progress for a minute,
+which can happen to one that reads less than about 6 KB a second.
 
 **An error** is `{"type":"error","code":…,"message":…}`. Any error ends a subscription.
 
@@ -87,8 +94,8 @@ behind, and one that reads nothing for a minute while events are waiting is disc
 - The reply to a change is `accepted` exactly when the store says that it's saved. That its `id` is
   the new event's, and which error a failure gets, are only tested.
 - The reply to a change or a look-up is handed to the connection before the next request is read.
-- Nothing is read for a client unless it has signed in or was given one of the seats for those who
-  haven't. That the seats leave room for fact-checkers is only tested.
+- A look-up or a subscription is only served if the client has signed in, or was given one of the
+  seats for those who haven't. That the seats leave room for fact-checkers is only tested.
 - Unless the read fails, `look_up` answers with the claim's newest event, or `unknown_claim` if it
   has none. That event is a verdict that can be corrected, or else the tombstone to put in `follows`.
 
@@ -111,11 +118,13 @@ source, and once more that a change leaves the old events alone.
 
 **Only tested,** beside what's named above:
 - Simultaneous changes take turns, and each editor is told the truth even if the disk fails.
-- Confirmed events survive a crash, a power failure or a bad disk, and none is sent before it's on
-  disk. The server won't start on a log whose middle is damaged, or on a folder that's in use.
+- Confirmed events survive a crash, a power failure, a full disk or a failed sync, and none is sent
+  before it's on disk. The server won't start on a log whose middle is damaged, or on a folder that's
+  in use. Damage to an older event is only found when it's read: a subscriber gets `unavailable`
+  there each time, and can't go past it until the folder is restored.
 - After a restore from a copy of the stopped server's folder, the lost events' cursors are refused.
-- A slow or stalled client holds up nobody. A server that's full of subscribers keeps serving them,
-  and lets a fact-checker in. So does one that's busy with hundreds of replays.
+- A slow or stalled client holds up nobody, and a server that's full of them has memory enough.
+- A fact-checker gets in when the server is full of subscribers, or busy with hundreds of replays.
 - The time limits, shutdown, and the limit on wrong tokens.
 - A token isn't saved or logged, and a refusal doesn't depend on the real tokens. How long a refusal
   takes isn't tested.
@@ -124,5 +133,6 @@ source, and once more that a change leaves the old events alone.
 In src/, **history.stet** has the saved tables and the rules for changing them, and
 **history_spec.stet** the terms for their proofs. **events.stet** has the data, and **protocol.stet**
 its JSON. **talk.stet** answers requests, **feed.stet** serves a subscriber, and **access.stet**
-checks tokens. The tests there run the real main on a simulated network and disk, and test/load.py
-runs the built server.
+checks tokens. **seats.stet** keeps room for fact-checkers, and **reads.stet** makes readers take
+turns. The tests there run the real main on a simulated network and disk, and test/load.py runs the
+built server.

@@ -56,7 +56,7 @@ pub fn handle_connection(edit connection: listener.Connection, tokens: config.To
     if message is :accepted(_) { last save returned reply and reply == message }
   }
 
-  // Nothing is read for a client unless it has signed in or been given a seat.
+  // A client is only served if it has signed in or been given a seat.
   claim before look_up(_) { is_admitted() }
   claim before feed.follow(_, _) { is_admitted() }
 
