@@ -1,19 +1,8 @@
 # Notes
 
 ## Open questions about the spec
-- **Can a claim have several verdicts at once,** say from different organizations? The spec speaks
-  of the verdict that is "current", so a claim has at most one here.
-- **Who counts as a fact-checker?** The spec doesn't say. Here it's whoever has a token from the
-  operator, and any of them may correct or retract any verdict. Anyone who can connect may subscribe.
-- **May a retracted claim get a new verdict?** Here it may, if the request names the retraction.
-  Otherwise a publish that was sent again after a lost reply could bring back a retracted verdict.
-- **Should newsrooms have to sign in?** Anyone may subscribe and stay for good, so strangers can
-  take all the room that there is for subscribers, and a newsroom that then connects gets `full`.
 - **Should fact-checkers have a port of their own?** They share one with everybody, so a flood of
   new connections can still take the room that's kept for them, for as long as it goes on.
-- **Does a source have to be a link?** Here it's any text that isn't all whitespace, even one
-  invisible character.
-- **How long is history kept?** Any cursor has to work, so no event is ever removed.
 
 ## Rules that must always hold
 1. When I resume from my cursor, I get every later event once, in the order that everyone gets them,
@@ -29,6 +18,13 @@
 7. However many subscribers there are, a fact-checker can get in to correct a verdict.
 
 ## Other rules that a user would notice
+- Newsrooms don't sign in. So strangers can take all the room that there is for subscribers, and a
+  newsroom that then connects gets `full`.
+- A source needn't be a link.
+- A claim has at most one current verdict, and any token holder may correct or retract any verdict.
+- Publishing after a retraction needs `follows`, so that a publish which is sent again after a lost
+  reply can't bring back a retracted verdict.
+- History is kept forever.
 - A correction is accepted even if its verdict reads the same as the one that it replaces.
 - A tombstone and its replacement have the same `by` and `at`. `at` is the server's clock, which may
   be set back, so only positions give the order.
