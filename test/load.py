@@ -7,6 +7,7 @@ import math
 import os
 import resource
 import selectors
+import shutil
 import socket
 import subprocess
 import time
@@ -155,6 +156,31 @@ def check_data_is_exclusive():
             assert os.stat(path).st_mode & 0o077 == 0, path
 
 
+def check_old_blank_verdicts():
+    """Verdicts that were saved before invisible text counted as blank are served as they were, and
+    can be corrected. The build of commit 170412d wrote this folder, less its two `room` files."""
+    shutil.unpack_archive(os.path.join(os.path.dirname(__file__), "fixtures/blank-verdicts.tar.gz"))
+    crime = verdict(sources=["\u200b"])
+    taxes = {**verdict(), "statement": "\u3164", "rating": "\0\ufeff"}
+    saved = [
+        {"type": "verdict", "id": id, "claim": claim, "by": "ann", "at": at, "verdict": fields}
+        for id, claim, at, fields in [
+            ("1-8ab073df", "crime", "2027-01-06T11:26:07.072Z", crime),
+            ("2-d00bb247", "taxes", "2027-01-06T11:26:07.074Z", taxes),
+        ]
+    ]
+
+    with running(data="blank-verdicts"):
+        ann = editor()
+        assert subscriber().events(2) == saved
+        assert ann.ask({"type": "look_up", "claim": "crime"}) == saved[0]
+        correction = {"type": "correct", "replaces": saved[0]["id"], "verdict": verdict()}
+        assert ann.ask(correction)["type"] == "accepted"
+
+    with running(data="blank-verdicts"):
+        assert subscriber().events(4)[:2] == saved
+
+
 def limit_open_files():
     resource.setrlimit(resource.RLIMIT_NOFILE, (MAX_OPEN_FILES, MAX_OPEN_FILES))
 
@@ -280,6 +306,7 @@ def check_resumed(cursor, seen, confirmed):
 def main():
     # An empty token would let anyone sign in.
     assert exit_code(launch(checkers="ann:")) == 2
+    check_old_blank_verdicts()
     check_busy_server()
     for shape in LARGE_VERDICTS:
         check_stalled_crowd(shape)
