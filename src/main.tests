@@ -67,6 +67,33 @@ test "a bad line closes the connection, and the lines after it aren't run" {
   })
 }
 
+test "a verdict with an invisible statement, rating or source is refused, and adds no event" {
+  with_server(() => {
+    id = accept("ann", publish("crime", "false"))
+    good = publish("taxes", "true")
+    request = each(
+      good.replace(`"https://a.test/1"`, `"\u200b"`),
+      good.replace(`"https://a.test/1"`, `"https://example.org/1","\u200b \u200d"`),
+      good.replace("Crime doubled", `\u3164`),
+      correct(id, `\u0000\ufeff`),
+    )
+
+    reply = write_bytes("bo", "{request}\n", 1s)
+    expect kind(reply.bytes().utf8_lossy()) == "bad_request"
+    expect reply.is_closed()
+    expect ids(subscribe("news")) == [id]
+    _ = accept("ann", correct(id, "true"))
+  })
+}
+
+test "a source with anything visible in it is kept exactly as it was sent" {
+  with_server(() => {
+    sources = "[\"\u{200b}Phone call to the census office\",\"-\"]"
+    _ = accept("ann", publish("crime", "false").replace(`["https://a.test/1"]`, sources))
+    expect subscribe("news")[0].ends_with("\"sources\":{sources}}}")
+  })
+}
+
 // ## Subscribing
 
 test "a subscriber gets the history, and then live events" {
