@@ -8,10 +8,24 @@ pub type ClaimId = Text
   where 1 <= it.size <= max_claim_size and it.bytes.all(byte => byte is '!'..='~'),
     "must be 1 to 256 visible ASCII characters"
 
+// Whether a reader would see nothing of this text.
+fn is_blank(text: Str) -> Bool {
+  text.chars.all(c => {
+    c.is_space() or unicode.category(c) is :control or unicode.is_default_ignorable(c)
+  })
+}
+
 pub type Words = Text where not unicode.trim(it).is_empty(), "can't be blank"
 pub type Sources = List<Words> where not it.is_empty(), "needs at least one source"
 
 pub data Verdict { statement: Words, rating: Words, explanation: Text = "", sources: Sources }
+
+pub spec fn Verdict.is_filled_in(self) -> Bool {
+  not is_blank(@statement)
+    and not is_blank(@rating)
+    and not @sources.is_empty()
+    and every source in @sources { not is_blank(source) }
+}
 
 // Events are numbered from 1, with no gaps.
 pub type Position = Int where it >= 1

@@ -30,6 +30,8 @@ pub History is saved_state.Stored {
       proved require if before.is_valid() and before.has_whole_corrections() {
         after.has_whole_corrections()
       }
+
+      proved require after.adds_no_blank_verdict(before)
     }
   }
 }

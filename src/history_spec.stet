@@ -153,6 +153,15 @@ spec fn History.is_correction_at(self, position: Int) -> Bool {
     and first.stamp == second.stamp
 }
 
+// Only new verdicts are held to this, since a history may have older ones with invisible text.
+spec fn History.adds_no_blank_verdict(self, before: History) -> Bool {
+  every position: Int {
+    if @events.row(position) is some(event) and event.body is :verdict(verdict, _) {
+      before.events.row(position) == event or verdict.is_filled_in()
+    }
+  }
+}
+
 // A tombstone may come next if it names its claim's current verdict, and a verdict if its claim has
 // none.
 spec fn History.may_come_next(self, event: Event) -> Bool {

@@ -1,8 +1,9 @@
-import ./client { publish }
+import ./client { correct, publish }
+import ./invisible { Invisible }
 
 // Returns what's wrong with a request for a valid verdict, after one replacement in its text.
-fn complaint(from: Str, to: Str) -> Text {
-  _ = parse(publish("crime", "false").replace(from, to)) catch e { return "{e}" }
+fn complaint(from: Str, to: Str, request: Str = publish("crime", "false")) -> Text {
+  _ = parse(request.replace(from, to)) catch e { return "{e}" }
   "nothing"
 }
 
@@ -11,6 +12,25 @@ test "a verdict needs a rating and a source" {
   expect complaint("false", " ") == `"verdict.rating": can't be blank`
   expect complaint(`"https://a.test/1"`, "") == `"verdict.sources": needs at least one source`
   expect complaint("https://a.test/1", "") == `"verdict.sources[0]": can't be blank`
+}
+
+test "a statement, rating or source is refused exactly when none of it is visible" (
+  padding: List<Invisible>,
+  middle: Char?,
+) {
+  edge = padding.map(it => "{it.char()}").join("")
+  text = edge + (middle.map(c => "{c}") else "") + edge
+  is_visible = middle is some(c) and not invisible.has(c)
+  for request in [publish("crime", "false"), correct("1-00000000", "false")] {
+    for (field, usual) in [
+      ("statement", "Crime doubled"),
+      ("rating", "false"),
+      ("sources[0]", "https://a.test/1"),
+    ] {
+      expect complaint("\"{usual}\"", json.encode(text), request)
+        == if is_visible { "nothing" } else { "\"verdict.{field}\": can't be blank" }
+    }
+  }
 }
 
 test "a claim's id has 1 to 256 visible characters" {
