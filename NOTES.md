@@ -13,7 +13,8 @@
    two editors can't both win.
 4. An event that was confirmed to me, or sent to a subscriber, is never lost or changed. A
    correction is saved whole or not at all.
-5. Only a fact-checker can change what newsrooms show, and every verdict has a source.
+5. Only a fact-checker can change what newsrooms show, and every verdict has a source. No new
+   verdict has a blank statement, rating or source.
 6. Somebody else's slow connection doesn't hold up mine.
 7. However many subscribers there are, a fact-checker can get in to correct a verdict.
 

@@ -43,6 +43,9 @@ in order. `?` marks a field that may be left out.
 - A **claim** is named by 1 to 256 visible ASCII characters, which are compared exactly.
 - A **verdict** has a `statement` (what was claimed), a `rating`, an `explanation`? and at least one
   of `sources`. All are free text, so escape them before you display them.
+- A statement, rating or source is **blank**, and gets `bad_request`, if every character is
+  whitespace, a control character or one that Unicode calls default-ignorable. Any other text is kept
+  exactly as it was sent. Verdicts that were saved before this rule are served as they are.
 - An **id**, such as `7-15f69f91`, is an event's position and a random tag. A verdict is named by
   its event's id, and a **cursor** is the id of the last event that you handled.
 
@@ -68,17 +71,19 @@ which can happen to one that reads less than about 6 KB a second.
 | `unavailable` | storage is full or failing, and nothing was done | |
 | `outcome_unknown` | the change may have been saved, so send it again | |
 | `unknown_cursor` | it isn't from this history, as after a restore from a backup, so drop what you hold and start over | yes |
-| `bad_request`, `too_long` | the line isn't a request, or has an unknown field | yes |
+| `bad_request`, `too_long` | the line isn't a request, or has an unknown or blank field | yes |
 | `not_signed_in`, `bad_token`, `too_many_tries` | you aren't known as a fact-checker | yes |
 | `full`, `idle`, `shutting_down` | there's no room, a client that isn't subscribed was silent for 5 minutes or too slow over a request, or the server is stopping | yes |
 
 ## What's proved
-**The saved history.** The first four hold after every change, including any that's added later.
+**The saved history.** The first five hold after every change, including any that's added later.
 - An event is never changed or removed, and events are numbered with no gaps.
 - Between any two verdicts on one claim, there's a tombstone for the first.
 - No verdict is withdrawn twice.
 - No change saves half of a correction. Its tombstone and replacement are adjacent, name each other,
   and have the same claim, `by` and `at`.
+- A new verdict has a source, and no blank statement, rating or source. Which characters count as
+  blank is tested on every one of them. That other text is accepted is only tested.
 - A correction or a retraction passes the history's checks exactly when it names a verdict that no
   tombstone has withdrawn, and then it withdraws that verdict.
 - A publish passes exactly when the claim has no events and there's no `follows`, or when `follows`

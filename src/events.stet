@@ -8,6 +8,12 @@ pub type ClaimId = Text
   where 1 <= it.size <= max_claim_size and it.bytes.all(byte => byte is '!'..='~'),
     "must be 1 to 256 visible ASCII characters"
 
+pub type Words = Text where not unicode.trim(it).is_empty(), "can't be blank"
+pub type Sources = List<Words> where not it.is_empty(), "needs at least one source"
+
+// A verdict as it's saved. Older ones may have invisible text, and still have to be read.
+pub data Verdict { statement: Words, rating: Words, explanation: Text = "", sources: Sources }
+
 // Whether a reader would see nothing of this text.
 fn is_blank(text: Str) -> Bool {
   text.chars.all(c => {
@@ -15,10 +21,25 @@ fn is_blank(text: Str) -> Bool {
   })
 }
 
-pub type Words = Text where not unicode.trim(it).is_empty(), "can't be blank"
-pub type Sources = List<Words> where not it.is_empty(), "needs at least one source"
+pub type VisibleWords = Words where not is_blank(it), "can't be blank"
+pub type VisibleSources = List<VisibleWords> where not it.is_empty(), "needs at least one source"
 
-pub data Verdict { statement: Words, rating: Words, explanation: Text = "", sources: Sources }
+// A verdict as it has to be in a publish or a correction.
+pub data NewVerdict {
+  statement: VisibleWords,
+  rating: VisibleWords,
+  explanation: Text = "",
+  sources: VisibleSources,
+}
+
+pub fn NewVerdict.to_saved(self) -> Verdict {
+  claim result.is_filled_in()
+  claim result.statement == @statement and result.rating == @rating
+  claim result.explanation == @explanation and result.sources == @sources
+
+  NewVerdict { statement, rating, explanation, sources } = self
+  Verdict { statement, rating, explanation, sources }
+}
 
 pub spec fn Verdict.is_filled_in(self) -> Bool {
   not is_blank(@statement)

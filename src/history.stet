@@ -3,7 +3,7 @@ part history_spec
 
 import server/saved_state
 import server/store
-import ./events { Body, ClaimId, Entry, Event, EventId, Position, Stamp, Tombstone, Verdict }
+import ./events { Body, ClaimId, Entry, Event, EventId, NewVerdict, Position, Stamp, Tombstone }
 
 pub type History {
   // The position of the newest event, or 0 if there's none.
@@ -91,7 +91,7 @@ pub fn History.publish(
   edit self,
   claim_id: ClaimId,
   follows: EventId?,
-  verdict: Verdict,
+  verdict: NewVerdict,
   stamp: Stamp,
 ) -> EventId fails Refusal {
   claim if old @is_valid() { @is_valid() }
@@ -103,13 +103,13 @@ pub fn History.publish(
   claim if fails { identical(self, old self) }
   claim if succeeds {
     @last == old @last + 1
-      and @ends_with(result, Event { claim_id, stamp, body: :verdict(verdict, none) })
+      and @ends_with(result, Event { claim_id, stamp, body: :verdict(verdict.to_saved(), none) })
   }
 
   latest = @latest_on(claim_id)
   if latest is some(entry) and entry.event.body is :verdict(_, _) { fail Refusal.already_published }
   if latest?.id() != follows { fail Refusal.claim_changed }
-  @append(Event { claim_id, stamp, body: :verdict(verdict, none) })
+  @append(Event { claim_id, stamp, body: :verdict(verdict.to_saved(), none) })
 }
 
 // Withdraws a current verdict, and returns the tombstone's id.
@@ -135,7 +135,7 @@ pub fn History.correct(
   edit self,
   id: EventId,
   reason: Str,
-  verdict: Verdict,
+  verdict: NewVerdict,
   stamp: Stamp,
 ) -> EventId fails Refusal {
   // It's accepted exactly when the verdict stands, and afterward it doesn't. So of two corrections
@@ -152,14 +152,14 @@ pub fn History.correct(
     body = Body.tombstone(Tombstone { withdraws: id, reason, replaced_by: result })
     old @events.row(id.position) is some(Event { claim_id, .. })
       and @events.row(@last - 1) == Event { claim_id, stamp, body }
-      and @ends_with(result, Event { claim_id, stamp, body: :verdict(verdict, id) })
+      and @ends_with(result, Event { claim_id, stamp, body: :verdict(verdict.to_saved(), id) })
   }
 
   claim_id = @claim_of_current(id)
   replaced_by = EventId { position: @last + 2, tag: stamp.tag }
   tombstone = Tombstone { withdraws: id, reason, replaced_by }
   _ = @append(Event { claim_id, stamp, body: :tombstone(tombstone) })
-  @append(Event { claim_id, stamp, body: :verdict(verdict, id) })
+  @append(Event { claim_id, stamp, body: :verdict(verdict.to_saved(), id) })
 }
 
 // Returns the claim that a verdict is about, and fails unless that verdict still stands.

@@ -1,7 +1,7 @@
 // The messages on the wire. Each is one line of JSON, whose "type" says what it is. README.md
 // describes them for a client's author.
 import json { Json }
-import ./events { Body, ClaimId, Entry, Event, EventId, Stamp, Tombstone, Verdict }
+import ./events { Body, ClaimId, Entry, Event, EventId, NewVerdict, Stamp, Tombstone, Verdict }
 
 pub const max_request_size = 64 << 10
 
@@ -19,10 +19,10 @@ pub Request is Json { tag = :member("type") }
 
 pub data SignIn { token: Text }
 
-pub data Publish { claim_id: ClaimId, follows: EventId? = none, verdict: Verdict }
+pub data Publish { claim_id: ClaimId, follows: EventId? = none, verdict: NewVerdict }
 pub Publish is Json { claim_id as "claim" }
 
-pub data Correct { replaces: EventId, reason: Text = "", verdict: Verdict }
+pub data Correct { replaces: EventId, reason: Text = "", verdict: NewVerdict }
 pub data Retract { withdraws: EventId, reason: Text = "" }
 
 pub data LookUp { claim_id: ClaimId }
