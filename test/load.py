@@ -10,10 +10,12 @@ import selectors
 import shutil
 import socket
 import subprocess
+import threading
 import time
 from concurrent.futures import ThreadPoolExecutor
 
 PORT = int(os.environ["PORT"])
+CHECKERS_PORT = PORT  # where fact-checkers connect when there's a crowd
 TOKEN = "0123456789abcdef0123456789abcdef"
 SIGN_IN = {"type": "sign_in", "token": TOKEN}
 MAX_REQUEST_SIZE = 65536
@@ -53,8 +55,8 @@ def running(**options):
 
 
 class Client:
-    def __init__(self, *opening):
-        self.socket = socket.create_connection(("127.0.0.1", PORT), timeout=60)
+    def __init__(self, *opening, port=PORT):
+        self.socket = socket.create_connection(("127.0.0.1", port), timeout=60)
         self.lines = self.socket.makefile("rb")
         self.send(*opening)
 
@@ -76,10 +78,14 @@ class Client:
                 messages.append(message)
         return messages
 
+    def close(self):
+        self.lines.close()
+        self.socket.close()
 
-def editor():
-    client = Client(SIGN_IN)
-    assert client.receive()["type"] == "signed_in"
+
+def editor(port=PORT):
+    client = Client(SIGN_IN, port=port)
+    assert (reply := client.receive())["type"] == "signed_in", reply
     return client
 
 
@@ -181,8 +187,8 @@ def check_old_blank_verdicts():
         assert subscriber().events(4)[:2] == saved
 
 
-def limit_open_files():
-    resource.setrlimit(resource.RLIMIT_NOFILE, (MAX_OPEN_FILES, MAX_OPEN_FILES))
+def limit_open_files(count=MAX_OPEN_FILES):
+    resource.setrlimit(resource.RLIMIT_NOFILE, (count, count))
 
 
 def check_full_server():
@@ -212,6 +218,68 @@ def check_full_server():
         assert time.monotonic() < deadline
         time.sleep(0.1)
     assert first["id"] == newest
+
+
+@contextlib.contextmanager
+def retrying_crowd(size, opening):
+    """Every 0.1 s, each of these clients reads once from the public address. If it finds itself
+    closed, it connects and sends `opening` again."""
+
+    def connect():
+        client = socket.create_connection(("127.0.0.1", PORT), timeout=60)
+        client.setblocking(False)
+        with contextlib.suppress(ConnectionError):
+            client.send(opening)
+        return client
+
+    def is_closed(client):
+        try:
+            return client.recv(1 << 16) == b""
+        except BlockingIOError:
+            return False
+        except ConnectionError:
+            return True
+
+    def keep_retrying():
+        while not is_over.wait(0.1):
+            for i, client in enumerate(crowd):
+                if is_closed(client):
+                    client.close()
+                    crowd[i] = connect()
+                    has_retried.set()
+
+    has_retried, is_over = threading.Event(), threading.Event()
+    crowd = [connect() for _ in range(size)]
+    with ThreadPoolExecutor(1) as pool:
+        retries = pool.submit(keep_retrying)
+        try:
+            assert has_retried.wait(60)
+            yield
+        finally:
+            is_over.set()
+        retries.result()
+    for client in crowd:
+        client.close()
+
+
+def check_retrying_crowd():
+    """While more newsrooms than fit keep retrying, 20 fact-checkers in turn each get in and correct
+    a verdict, and a subscriber that came first gets all their events."""
+    with running(data="retrying", preexec_fn=lambda: limit_open_files(1024)):
+        ids = [editor().ask(publish("crime"))["id"]]
+        early = subscriber(ids[0])
+        assert early.receive()["type"] == "caught_up"
+        with retrying_crowd(1100, b'{"type":"subscribe"}\n'):
+            for _ in range(20):
+                time.sleep(0.07)  # so that they arrive at every stage of the crowd's round
+                with contextlib.closing(editor(CHECKERS_PORT)) as ann:
+                    reply = ann.ask({"type": "correct", "replaces": ids[-1], "verdict": verdict()})
+                assert reply["type"] == "accepted", reply
+                ids.append(reply["id"])
+            events = early.events(40)
+
+    assert [event["withdraws"] for event in events[::2]] == ids[:-1]
+    assert [event["id"] for event in events[1::2]] == ids[1:]
 
 
 def read_until_answered(crowd, client):
@@ -304,9 +372,13 @@ def check_resumed(cursor, seen, confirmed):
 
 
 def main():
+    # The usual 1,024 files are too few for the crowds that this script opens.
+    limit_open_files(resource.getrlimit(resource.RLIMIT_NOFILE)[1])
+
     # An empty token would let anyone sign in.
     assert exit_code(launch(checkers="ann:")) == 2
     check_old_blank_verdicts()
+    check_retrying_crowd()
     check_busy_server()
     for shape in LARGE_VERDICTS:
         check_stalled_crowd(shape)
