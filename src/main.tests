@@ -558,22 +558,27 @@ fn main_with_little_room() -> u8 {
 type Stranger = subscribes | looks_up | looks_up_and_subscribes | is_silent | trails_off | leaves
 type Crowd = List<Stranger> where it.size <= 12
 
+// What a stranger who arrives sends, and the answers that it gets if there's room.
+fn Stranger.opening(self) -> (Text, List<Text>)? {
+  match self {
+    :subscribes => ("{client.subscription("")}\n", ["caught_up"])
+    :looks_up => ("{look_up("rent")}\n", ["unknown_claim"])
+    :looks_up_and_subscribes =>
+      ("{look_up("rent")}\n{client.subscription("")}\n", ["unknown_claim", "caught_up"])
+    :is_silent => ("", [])
+    :trails_off => (look_up("rent"), [])
+    :leaves => none
+  }
+}
+
 test "whatever strangers do with their connections, a fact-checker gets in" (crowd: Crowd) {
   scenarios.run(main_with_little_room, settings: client.settings, () => {
     var served = Deque<Text>()
     for i, stranger in crowd {
       name = "stranger-{i}"
-      (text, answers): (Text, List<Text>) = match stranger {
-        :subscribes => ("{client.subscription("")}\n", ["caught_up"])
-        :looks_up => ("{look_up("rent")}\n", ["unknown_claim"])
-        :looks_up_and_subscribes =>
-          ("{look_up("rent")}\n{client.subscription("")}\n", ["unknown_claim", "caught_up"])
-        :is_silent => ("", [])
-        :trails_off => (look_up("rent"), [])
-        :leaves => {
-          if served.pop_front() is some(oldest) { close(oldest) }
-          continue
-        }
+      (text, answers) = stranger.opening() else {
+        if served.pop_front() is some(oldest) { close(oldest) }
+        continue
       }
 
       // Strangers can have all the room but the one connection that's kept back.
@@ -589,6 +594,28 @@ test "whatever strangers do with their connections, a fact-checker gets in" (cro
 
     sign_in("ann", "ann")
     _ = accept("ann", publish("crime", "false"))
+  })
+}
+
+test "a fact-checker can correct a verdict right behind any crowd" (crowd: Crowd) {
+  scenarios.run(main_with_little_room, settings: client.settings, () => {
+    sign_in("ann", "ann")
+    id = accept("ann", publish("crime", "false"))
+    close("ann")
+
+    var present = Deque<Text>()
+    for i, stranger in crowd {
+      if stranger.opening() is some((text, _)) {
+        _ = write_bytes("stranger-{i}", text, 1ms)
+        present.push_back("stranger-{i}")
+      } else if present.pop_front() is some(oldest) {
+        close(oldest)
+      }
+    }
+
+    sign_in("bo", "bo")
+    expect field(ask("bo", look_up("crime")), "id") == id
+    _ = accept("bo", correct(id, "true"))
   })
 }
 

@@ -262,14 +262,22 @@ def retrying_crowd(size, opening):
         client.close()
 
 
-def check_retrying_crowd():
-    """While more newsrooms than fit keep retrying, 20 fact-checkers in turn each get in and correct
+# What each of a crowd sends. The last takes the server long to parse, and is then refused.
+OPENINGS = {
+    "subscribe": b'{"type":"subscribe"}\n',
+    "silence": b"",
+    "heavy": json.dumps(publish("heavy", sources=["s"] * 13_000)).encode() + b"\n",
+}
+
+
+def check_retrying_crowd(kind):
+    """While more strangers than fit keep retrying, 20 fact-checkers in turn each get in and correct
     a verdict, and a subscriber that came first gets all their events."""
-    with running(data="retrying", preexec_fn=lambda: limit_open_files(1024)):
+    with running(data=f"retrying-{kind}", preexec_fn=lambda: limit_open_files(1024)):
         ids = [editor().ask(publish("crime"))["id"]]
         early = subscriber(ids[0])
         assert early.receive()["type"] == "caught_up"
-        with retrying_crowd(1100, b'{"type":"subscribe"}\n'):
+        with retrying_crowd(1100, OPENINGS[kind]):
             for _ in range(20):
                 time.sleep(0.07)  # so that they arrive at every stage of the crowd's round
                 with contextlib.closing(editor(CHECKERS_PORT)) as ann:
@@ -378,7 +386,8 @@ def main():
     # An empty token would let anyone sign in.
     assert exit_code(launch(checkers="ann:")) == 2
     check_old_blank_verdicts()
-    check_retrying_crowd()
+    for kind in OPENINGS:
+        check_retrying_crowd(kind)
     check_busy_server()
     for shape in LARGE_VERDICTS:
         check_stalled_crowd(shape)
