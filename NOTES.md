@@ -1,8 +1,7 @@
 # Notes
 
 ## Open questions about the spec
-- **Should fact-checkers have a port of their own?** They share one with everybody, so a flood of
-  new connections can still take the room that's kept for them, for as long as it goes on.
+None.
 
 ## Rules that must always hold
 1. When I resume from my cursor, I get every later event once, in the order that everyone gets them,
@@ -10,13 +9,14 @@
 2. I'm told that a verdict is withdrawn before I'm given another on the same claim, wherever my
    connection drops.
 3. My correction or retraction is accepted only if the verdict that I named is still current, so
-   two editors can't both win.
+   two editors can't both win, whichever addresses they use.
 4. An event that was confirmed to me, or sent to a subscriber, is never lost or changed. A
    correction is saved whole or not at all.
 5. Only a fact-checker can change what newsrooms show, and every verdict has a source. No new
    verdict has a blank statement, rating or source.
 6. Somebody else's slow connection doesn't hold up mine.
-7. However many subscribers there are, a fact-checker can get in to correct a verdict.
+7. Whatever crowd is on the public address, I can get in on the fact-checkers' address and correct
+   a verdict.
 
 ## Other rules that a user would notice
 - Newsrooms don't sign in. So strangers can take all the room that there is for subscribers, and a
@@ -30,8 +30,10 @@
 - A tombstone and its replacement have the same `by` and `at`. `at` is the server's clock, which may
   be set back, so only positions give the order.
 - A subscriber that closes its sending side gets the events up to `caught_up`, and is then closed.
-- A 32nd of the connections are kept for fact-checkers. Once the rest are taken, a new connection
-  gets `full` unless it begins with `sign_in`.
+- The fact-checkers' address, if there is one, has a 32nd of the connections that fit, and the public
+  one has the rest. Neither can use the other's.
+- A 32nd of the public address's connections are kept for fact-checkers too. Once the rest are taken,
+  a new connection there gets `full` unless it begins with `sign_in`.
 - Subscribers and look-ups take turns at reading, and changes don't wait for them. So while many
   newsrooms catch up, a live event waits for one batch to go to each of them.
 - A request has 30 seconds to arrive once it has begun, and a shutdown waits 4 seconds at most.

@@ -22,6 +22,22 @@ the feed:
   with none, and changes then stall or get `unavailable`.
 - Stop the server before you copy its folder. A copy made while it's being written may not start.
 
+### An address for fact-checkers
+With only one address, a crowd can still get a fact-checker's sign-in refused with `full`, since a
+new connection could be anybody's. Newsrooms that keep retrying at a full server are enough. So if
+strangers can reach the server, or it may fill up, give fact-checkers their own address:
+
+    tmp/main --listen 0.0.0.0:9000 --checkers-listen 127.0.0.1:9001
+
+- Keep it private, since a crowd that can reach it can fill it too.
+- It has the same protocol, tokens, history and time limits. But until a connection there has signed
+  in, any well-formed request other than `sign_in` gets `not_signed_in`, and is closed.
+- It has its own room. With 1,024 open files, 22 fact-checkers fit there, beside 660 subscribers on
+  the public address. Fact-checkers can still sign in on that one too.
+- Once both are open, the server prints `listening on HOST:PORT` and then
+  `fact-checkers on HOST:PORT`. If it can't listen on one of them, it exits with 1. A shutdown ends
+  both within the same 4 seconds.
+
 ## The protocol
 Each message is one line of JSON, with a `type`. A request has at most 65,536 bytes, and replies come
 in order. `?` marks a field that may be left out.
@@ -100,7 +116,8 @@ which can happen to one that reads less than about 6 KB a second.
   the new event's, and which error a failure gets, are only tested.
 - The reply to a change or a look-up is handed to the connection before the next request is read.
 - A look-up or a subscription is only served if the client has signed in, or was given one of the
-  seats for those who haven't. That the seats leave room for fact-checkers is only tested.
+  seats for those who haven't. A connection that's marked as the fact-checkers' has to sign in. That
+  their address marks its connections so, and that the seats leave room for them, are only tested.
 - Unless the read fails, `look_up` answers with the claim's newest event, or `unknown_claim` if it
   has none. That event is a verdict that can be corrected, or else the tombstone to put in `follows`.
 
@@ -122,14 +139,16 @@ that a request never panics or hangs.
 source, and once more that a change leaves the old events alone.
 
 **Only tested,** beside what's named above:
-- Simultaneous changes take turns, and each editor is told the truth even if the disk fails.
+- Simultaneous changes take turns, whichever addresses they come from, and each editor is told the
+  truth even if the disk fails.
 - Confirmed events survive a crash, a power failure, a full disk or a failed sync, and none is sent
   before it's on disk. The server won't start on a log whose middle is damaged, or on a folder that's
   in use. Damage to an older event is only found when it's read: a subscriber gets `unavailable`
   there each time, and can't go past it until the folder is restored.
 - After a restore from a copy of the stopped server's folder, the lost events' cursors are refused.
 - A slow or stalled client holds up nobody, and a server that's full of them has memory enough.
-- A fact-checker gets in when the server is full of subscribers, or busy with hundreds of replays.
+- A fact-checker gets in on their own address past a crowd on the public one, and on the public one
+  when it's full of subscribers who stay, or busy with hundreds of replays.
 - The time limits, shutdown, and the limit on wrong tokens.
 - A token isn't saved or logged, and a refusal doesn't depend on the real tokens. How long a refusal
   takes isn't tested.
@@ -139,5 +158,5 @@ In src/, **history.stet** has the saved tables and the rules for changing them, 
 **history_spec.stet** the terms for their proofs. **events.stet** has the data, and **protocol.stet**
 its JSON. **talk.stet** answers requests, **feed.stet** serves a subscriber, and **access.stet**
 checks tokens. **seats.stet** keeps room for fact-checkers, and **reads.stet** makes readers take
-turns. The tests there run the real main on a simulated network and disk, and test/load.py runs the
-built server.
+turns. **main.stet** opens the addresses. The tests there run the real main on a simulated network
+and disk, and test/load.py runs the built server.

@@ -10,6 +10,9 @@ pub const settings: List<Text> = [
   "CHECKERS=ann:{token("ann")},bo:{token("bo")}",
 ]
 
+pub const checkers_port: net.Port = 9001
+pub const both_addresses: List<Text> = settings + ["--checkers-listen", "127.0.0.1:9001"]
+
 pub fn token(name: Str) -> Text { "{name}-0123456789abcdef" }
 
 // Returns the whole lines that arrive on the named connection, which stays open.

@@ -1,8 +1,9 @@
-// CHECKERS=NAME:TOKEN,... verdicts --listen HOST:PORT [--data DIR]
+// CHECKERS=NAME:TOKEN,... verdicts --listen HOST:PORT [--checkers-listen HOST:PORT] [--data DIR]
 //
 // Streams fact-check verdicts and their corrections to subscribers. README.md has the protocol.
 import cli
 import net
+import queue
 import system
 import tasks
 import server/auth_throttle
@@ -14,7 +15,7 @@ import server/store
 import ./history { database }
 import ./reads
 import ./seats { Seats }
-import ./talk
+import ./talk { Audience }
 
 // Every change goes through the function that asks for a signed-in fact-checker.
 claim never uses saved_state.Database.change except [talk.save]
@@ -39,22 +40,71 @@ claim before history.History.append(_, event) inside talk.save {
 }
 
 data Options is cli.Cli {
-  listen: net.Address,  // where clients connect
-  data: cli.File?,      // the folder that holds the history (data by default)
+  listen: net.Address,            // where clients connect
+  checkers_listen: net.Address?,  // a second address, for fact-checkers alone
+  data: cli.File?,                // the folder that holds the history (data by default)
 }
 
-fn run_listener(address: net.Address, tokens: config.Tokens, limits: listener.Options) {
-  with Seats = seats.Hall(limits.effective_max_connections()) {
-    has_listened = listener.serve(
-      address.host,
-      address.port,
-      limits,
-      port => Console.line("listening on {address.line_with_port(port)}"),
-      connection => talk.handle_connection(edit connection, tokens),
-      talk.send_goodbye,
-    )
-    if not has_listened { tasks.quit(1) }
+fn run_listeners(options: Options, tokens: config.Tokens, limits: listener.Options) {
+  room = limits.effective_max_connections()
+  checkers_address = options.checkers_listen else {
+    with Seats = seats.Hall(room) {
+      listen(options.listen, :anyone, tokens, limits, port => announce(options.listen, port))
+    }
+
+    return
   }
+
+  // The public listener is given what this one leaves of the process's files and memory.
+  checkers_room = seats.checkers_share(room)
+  checkers_limits = listener.Options { ..limits, max_connections: checkers_room }
+
+  // The public address opens second, and prints both lines, so either one means that both are open.
+  with Seats = seats.Hall(room - checkers_room), Opened = queue.Queue<Int>.new(1) {
+    _ = tasks.all(
+      () => {
+        listen(checkers_address, :checkers, tokens, checkers_limits, port => {
+          _ = queue.put(opened, port)
+        })
+
+        queue.close(opened)
+      },
+      () => {
+        :ok(checkers_port) = queue.pop(opened) else return
+        listen(options.listen, :anyone, tokens, limits, port => {
+          announce(options.listen, port)
+          Console.line("fact-checkers on {checkers_address.line_with_port(checkers_port)}")
+        })
+      },
+    )
+  }
+}
+
+// Carries the number of the fact-checkers' port, once that's open.
+shared port Opened = queue.Queue<Int> { handle }
+
+fn opened(take request: queue.Request<Int>) -> queue.Response<Int> { Opened.handle(request) }
+
+fn announce(address: net.Address, port: Int) {
+  Console.line("listening on {address.line_with_port(port)}")
+}
+
+fn listen(
+  address: net.Address,
+  audience: Audience,
+  tokens: config.Tokens,
+  limits: listener.Options,
+  on_ready: concurrent fn(Int),
+) {
+  has_listened = listener.serve(
+    address.host,
+    address.port,
+    limits,
+    on_ready,
+    connection => talk.handle_connection(edit connection, audience, tokens),
+    talk.send_goodbye,
+  )
+  if not has_listened { tasks.quit(1) }
 }
 
 // The exit code is 2 for a bad setting, 3 if the data is in use, 4 if it's damaged, and 1 for any
@@ -65,6 +115,6 @@ fn main() {
   tokens = config.tokens_from_env("CHECKERS")
   folder: Path = options.data?.path() else "data"
   with saved_state.Store = saved_state_disk.open_in(database, folder) {
-    database.upkeep().run(() => run_listener(options.listen, tokens, talk.options))
+    database.upkeep().run(() => run_listeners(options, tokens, talk.options))
   }
 }

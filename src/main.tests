@@ -1,7 +1,7 @@
 // These tests run the real main on a simulated network, disk and clock.
 import fake_net
 import tasks
-import server/scenarios { close, power_loss, set_disk_fault, start, wait, write_bytes }
+import server/scenarios { close, connect_to, power_loss, set_disk_fault, start, wait, write_bytes }
 import ./client {
   accept, ask, correct, events, field, ids, kind, kinds, look_up, publish, receive, republish,
   retract, sign_in, subscribe,
@@ -545,7 +545,7 @@ fn main_with_little_room() -> u8 {
     tokens = config.tokens_from_env("CHECKERS")
     limits = listener.Options { ..talk.options, max_connections: few_connections }
     with saved_state.Store = saved_state_disk.open_in(database, "data") {
-      database.upkeep().run(() => run_listener(options.listen, tokens, limits))
+      database.upkeep().run(() => run_listeners(options, tokens, limits))
     }
   } catch _ {
     return 1
@@ -598,7 +598,7 @@ test "whatever strangers do with their connections, a fact-checker gets in" (cro
 }
 
 test "a fact-checker can correct a verdict right behind any crowd" (crowd: Crowd) {
-  scenarios.run(main_with_little_room, settings: client.settings, () => {
+  scenarios.run(main_with_little_room, settings: client.both_addresses, () => {
     sign_in("ann", "ann")
     id = accept("ann", publish("crime", "false"))
     close("ann")
@@ -613,9 +613,109 @@ test "a fact-checker can correct a verdict right behind any crowd" (crowd: Crowd
       }
     }
 
+    connect_to("bo", client.checkers_port)
     sign_in("bo", "bo")
     expect field(ask("bo", look_up("crime")), "id") == id
     _ = accept("bo", correct(id, "true"))
+  })
+}
+
+// ## The fact-checkers' address
+
+// Like with_server, but "bo" is on the fact-checkers' address.
+fn with_both_addresses(scene: fn()) {
+  scenarios.run(main, settings: client.both_addresses, () => {
+    connect_to("bo", client.checkers_port)
+    for name in editors { sign_in(name, name) }
+    scene()
+  })
+}
+
+test "the fact-checkers' address serves nobody who hasn't signed in" {
+  with_both_addresses(() => {
+    id = accept("ann", publish("crime", "false"))
+    (request, code) = each(
+      (client.subscription(""), "not_signed_in"),
+      (look_up("crime"), "not_signed_in"),
+      (publish("taxes", "true"), "not_signed_in"),
+      (correct(id, "true"), "not_signed_in"),
+      (retract(id), "not_signed_in"),
+      (client.sign_in_request(client.token("eve")), "bad_token"),
+      (publish("taxes", " "), "bad_request"),
+    )
+
+    connect_to("stranger", client.checkers_port)
+    reply = write_bytes("stranger", "{request}\n{look_up("crime")}\n", 1s)
+    expect kind(reply.bytes().utf8_lossy()) == code
+    expect reply.is_closed()
+    expect ids(subscribe("news")) == [id]
+  })
+}
+
+test "a fact-checker can look up and subscribe on their own address" {
+  with_both_addresses(() => {
+    id = accept("ann", publish("crime", "false"))
+    expect ask("bo", look_up("crime")) == ask("news", look_up("crime"))
+    lines = subscribe("bo")
+    expect ids(lines) == [id] and lines == subscribe("news")
+    tombstone = accept("ann", retract(id))
+    expect ids(receive("bo")) == [tombstone]
+  })
+}
+
+test "when editors on the two addresses correct one verdict at once, only one wins" {
+  with_both_addresses(() => {
+    id = accept("ann", publish("crime", "false"))
+    _ = subscribe("news")
+    replies = simulate(only: [], () => tasks.map(editors, name => ask(name, correct(id, name))))
+    expect kinds(replies).sorted() == ["accepted", "not_current"]
+
+    lines = events(receive("news"))
+    expect kinds(lines) == ["tombstone", "verdict"] and ids(lines).last() == ids(replies).max()
+  })
+}
+
+test "a shutdown tells idle clients on both addresses at once" {
+  with_both_addresses(() => {
+    since = scenarios.checkpoint()
+    scenarios.send_sigterm()
+    expect since.exit_codes() == [0]
+    expect scenarios.checkpoint().at - since.at < 1000
+    for name in editors { expect kinds(receive(name)) == ["shutting_down"] }
+  })
+}
+
+test "stalled subscribers on both addresses share a shutdown's 4 seconds" {
+  with_both_addresses(() => {
+    for name in ["slow", "bo"] { _ = subscribe(name) }
+    _ = publish_large_verdicts()
+    since = scenarios.checkpoint()
+    scenarios.send_sigterm()
+    expect since.exit_codes() == [0]
+    expect scenarios.checkpoint().at - since.at <= 4000
+  })
+}
+
+test "the fact-checkers' address has the same time limits" {
+  with_both_addresses(() => {
+    (begun, limit) = each(("", 5m), ("\{", 30s))
+    _ = write_bytes("bo", begun, 1s)
+    wait(limit - 4s)
+    expect receive("bo") == []
+    wait(3s)
+    expect kinds(receive("bo")) == ["idle"]
+  })
+}
+
+test "the server announces each address that it was given" {
+  scenarios.run(main, autostart: false, settings: client.both_addresses, () => {
+    both = scenarios.checkpoint()
+    start([])
+    expect both.output() == "listening on 127.0.0.1:8090\nfact-checkers on 127.0.0.1:9001\n"
+
+    one = scenarios.checkpoint()
+    start(client.settings)
+    expect one.output() == "listening on 127.0.0.1:8090\n"
   })
 }
 
@@ -766,7 +866,7 @@ fn main_with_failing_reads() -> u8 {
     // An event's key is a small integer, so it has a zero byte.
     if Env.get("READS") == "fail" { opened.fail_reads("\0") }
     with saved_state.Store = edit opened {
-      database.upkeep().run(() => run_listener(options.listen, tokens, talk.options))
+      database.upkeep().run(() => run_listeners(options, tokens, talk.options))
     }
   } catch _ {
     return 1

@@ -8,10 +8,12 @@ pub type Hall { capacity: Int, taken: Set<Int> = Set(), last_id: Int = 0 }
 // It's given back when it's dropped, however the connection ends.
 pub unique type Seat { id: Int } cleanup Seats.release(id)
 
-// This keeps back a 32nd of the connections. That's well under the eighth that the listener keeps
-// for addresses with few connections, which newsrooms should still be able to use.
+// How many of these connections are kept for fact-checkers. That's well under the eighth that the
+// listener keeps for addresses with few connections, which newsrooms should still be able to use.
+pub fn checkers_share(connections: Int) -> Int { connections.ceil_div(32) }
+
 pub fn Hall.new(max_connections: Int) -> Hall {
-  Hall { capacity: max_connections - max_connections.ceil_div(32) }
+  Hall { capacity: max_connections - checkers_share(max_connections) }
 }
 
 fn Hall.take_seat(edit self) -> Seat? {

@@ -23,7 +23,14 @@ pub const options: listener.Options = listener.Options {
   memory_per_connection: 4 * protocol.max_request_size,
 }
 
-pub fn handle_connection(edit connection: listener.Connection, tokens: config.Tokens) {
+// Who an address is for.
+pub type Audience = anyone | checkers
+
+pub fn handle_connection(
+  edit connection: listener.Connection,
+  audience: Audience,
+  tokens: config.Tokens,
+) {
   // Whatever is done was asked for on this connection, with just those fields.
   claim before History.publish(_, claim_id, follows, verdict, _) {
     was_requested(:publish(protocol.Publish { claim_id, follows, verdict }))
@@ -56,9 +63,9 @@ pub fn handle_connection(edit connection: listener.Connection, tokens: config.To
     if message is :accepted(_) { last save returned reply and reply == message }
   }
 
-  // A client is only served if it has signed in or been given a seat.
-  claim before look_up(_) { is_admitted() }
-  claim before feed.follow(_, _) { is_admitted() }
+  // A client is only served if it has signed in, or been given a seat on the public address.
+  claim before look_up(_) { is_admitted(audience) }
+  claim before feed.follow(_, _) { is_admitted(audience) }
 
   var checker: Checker? = none, seat: Seat? = none
   loop {
@@ -75,6 +82,10 @@ pub fn handle_connection(edit connection: listener.Connection, tokens: config.To
       }
 
       if checker is none and seat is none and request is not :sign_in(_) {
+        if audience is :checkers {
+          return connection.send(protocol.problem(:not_signed_in).line())
+        }
+
         seat = Seats.take_seat()
         if seat is none { return connection.send(protocol.problem(:full).line()) }
       }
@@ -105,8 +116,8 @@ spec fn was_sent(message: Message) -> Bool {
   any listener.Connection.send(_, bytes) returned _ { bytes == message.line().bytes }
 }
 
-spec fn is_admitted() -> Bool {
-  access.sign_in returned _ or Seats.take_seat returned some(_)
+spec fn is_admitted(audience: Audience) -> Bool {
+  access.sign_in returned _ or (audience is :anyone and Seats.take_seat returned some(_))
 }
 
 spec fn was_requested(request: protocol.Request) -> Bool {

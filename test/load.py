@@ -15,16 +15,17 @@ import time
 from concurrent.futures import ThreadPoolExecutor
 
 PORT = int(os.environ["PORT"])
-CHECKERS_PORT = PORT  # where fact-checkers connect when there's a crowd
+CHECKERS_PORT = PORT + 2
 TOKEN = "0123456789abcdef0123456789abcdef"
 SIGN_IN = {"type": "sign_in", "token": TOKEN}
+BOTH_ADDRESSES = ["--checkers-listen", f"127.0.0.1:{CHECKERS_PORT}"]
 MAX_REQUEST_SIZE = 65536
 MAX_OPEN_FILES = 256  # low enough to fill the server
 
 
-def launch(port=PORT, checkers=f"ann:{TOKEN}", data="data", settings={}, **options):
+def launch(port=PORT, checkers=f"ann:{TOKEN}", data="data", settings={}, flags=[], **options):
     return subprocess.Popen(
-        [os.environ["PROGRAM"], "--listen", f"127.0.0.1:{port}", "--data", data],
+        [os.environ["PROGRAM"], "--listen", f"127.0.0.1:{port}", "--data", data, *flags],
         env={**os.environ, "CHECKERS": checkers, **settings},
         stdout=subprocess.PIPE,
         **options,
@@ -220,6 +221,32 @@ def check_full_server():
     assert first["id"] == newest
 
 
+def running_on_both_addresses(data):
+    return running(data=data, flags=BOTH_ADDRESSES, preexec_fn=lambda: limit_open_files(1024))
+
+
+def check_held_port():
+    """If either port is taken, the server exits with 1, and never says that it's ready."""
+    for port in [PORT, CHECKERS_PORT]:
+        with socket.create_server(("127.0.0.1", port)):
+            server = launch(data="held", flags=BOTH_ADDRESSES)
+            assert exit_code(server) == 1 and server.stdout.read() == b"", port
+
+
+def check_separate_rooms():
+    """With 1,024 files, 16 fact-checkers fit on their own address beside 600 subscribers, and
+    another can still sign in on the public one."""
+    with running_on_both_addresses("rooms"):
+        audience = []
+        while (first := (client := subscriber()).receive())["type"] == "caught_up":
+            audience.append(client)
+        assert first["code"] == "full" and len(audience) >= 600
+
+        editors = [editor(CHECKERS_PORT) for _ in range(16)] + [editor()]
+        for i, client in enumerate(editors):
+            assert client.ask(padded(publish(f"{i}"), MAX_REQUEST_SIZE))["type"] == "accepted"
+
+
 @contextlib.contextmanager
 def retrying_crowd(size, opening):
     """Every 0.1 s, each of these clients reads once from the public address. If it finds itself
@@ -273,7 +300,7 @@ OPENINGS = {
 def check_retrying_crowd(kind):
     """While more strangers than fit keep retrying, 20 fact-checkers in turn each get in and correct
     a verdict, and a subscriber that came first gets all their events."""
-    with running(data=f"retrying-{kind}", preexec_fn=lambda: limit_open_files(1024)):
+    with running_on_both_addresses(f"retrying-{kind}"):
         ids = [editor().ask(publish("crime"))["id"]]
         early = subscriber(ids[0])
         assert early.receive()["type"] == "caught_up"
@@ -386,6 +413,8 @@ def main():
     # An empty token would let anyone sign in.
     assert exit_code(launch(checkers="ann:")) == 2
     check_old_blank_verdicts()
+    check_held_port()
+    check_separate_rooms()
     for kind in OPENINGS:
         check_retrying_crowd(kind)
     check_busy_server()
