@@ -377,8 +377,8 @@ test "nobody changes the history without a fact-checker's token" {
 }
 
 // Tries a token on a new connection, with a publish right behind it, and returns the one reply.
-fn guess(token: Str) -> Text {
-  replies = client.send_all([client.sign_in_request(token), publish("crime", "true")])
+fn guess(token: Str, port: net.Port = 8090) -> Text {
+  replies = client.send_all([client.sign_in_request(token), publish("crime", "true")], port)
   expect replies.size == 1
   replies[0]
 }
@@ -660,6 +660,23 @@ test "a fact-checker can look up and subscribe on their own address" {
     expect ids(lines) == [id] and lines == subscribe("news")
     tombstone = accept("ann", retract(id))
     expect ids(receive("bo")) == [tombstone]
+  })
+}
+
+test "wrong tokens on the public address don't use up the tries on the fact-checkers'" {
+  with_both_addresses(() => {
+    start(["CHECKERS=bo:short"])  // A long token is always checked.
+    fake_net.at("8.8.8.8")
+    for i in 0..30 { expect kind(guess("guess-{i}")) == "bad_token" }
+    expect kind(guess("short")) == "too_many_tries"
+    expect kinds(client.send_all([client.sign_in_request("short")], client.checkers_port))
+      == ["signed_in"]
+
+    for i in 0..30 {
+      expect kind(guess("guess-{i}", client.checkers_port)) == "bad_token"
+    }
+
+    expect kind(guess("short", client.checkers_port)) == "too_many_tries"
   })
 }
 
