@@ -38,6 +38,7 @@ None.
   newsrooms catch up, a live event waits for one batch to go to each of them.
 - A request has 30 seconds to arrive once it has begun, and a shutdown waits 4 seconds at most.
 - A connection that signs in again acts as the later fact-checker, or is closed for a wrong token.
-- After 30 wrong tokens, a public address gets `too_many_tries`, and one more try every 2 seconds.
-  Tokens of 16 bytes or more are always checked and private addresses aren't limited, so behind a
-  proxy nobody is. Tokens have to be long and random.
+- After 30 wrong tokens, a client with a public IP address gets `too_many_tries`, and one more try
+  every 2 seconds. The server's two addresses count these apart. Tokens of 16 bytes or more are
+  always checked and private IP addresses aren't limited, so behind a proxy nobody is. Tokens have to
+  be long and random.

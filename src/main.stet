@@ -9,6 +9,7 @@ import tasks
 import server/auth_throttle
 import server/config
 import server/listener
+import server/rate
 import server/saved_state
 import server/saved_state_disk
 import server/store
@@ -63,9 +64,12 @@ fn run_listeners(options: Options, tokens: config.Tokens, limits: listener.Optio
   with Seats = seats.Hall(room - checkers_room), Opened = queue.Queue<Int>.new(1) {
     _ = tasks.all(
       () => {
-        listen(checkers_address, :checkers, tokens, checkers_limits, port => {
-          _ = queue.put(opened, port)
-        })
+        // Wrong tokens are counted apart, so those on the public address lock nobody out of this.
+        with rate.Rates = rate.Meter() {
+          listen(checkers_address, :checkers, tokens, checkers_limits, port => {
+            _ = queue.put(opened, port)
+          })
+        }
 
         queue.close(opened)
       },
