@@ -34,6 +34,8 @@ strangers can reach the server, or it may fill up, give fact-checkers their own 
   in, any well-formed request other than `sign_in` gets `not_signed_in`, and is closed.
 - It has its own room. With 1,024 open files, 22 fact-checkers fit there, beside 660 subscribers on
   the public address. Fact-checkers can still sign in on that one too.
+- Both addresses share one core, so a crowd can still slow a fact-checker down. With 10,000 strangers
+  sending the largest requests at once, signing in and correcting took up to a few seconds.
 - Once both are open, the server prints `listening on HOST:PORT` and then
   `fact-checkers on HOST:PORT`. If it can't listen on one of them, it exits with 1. A shutdown ends
   both within the same 4 seconds.

@@ -58,7 +58,13 @@ fn run_listeners(options: Options, tokens: config.Tokens, limits: listener.Optio
 
   // The public listener is given what this one leaves of the process's files and memory.
   checkers_room = seats.checkers_share(room)
-  checkers_limits = listener.Options { ..limits, max_connections: checkers_room }
+  checkers_limits = listener.Options {
+    ..limits,
+    max_connections: checkers_room,
+    // A crowd can overload the core, and fact-checkers mustn't be held back or turned away for it.
+    queues_new_callers: false,
+    accept_queue_timeout: forever,
+  }
 
   // The public address opens second, and prints both lines, so either one means that both are open.
   with Seats = seats.Hall(room - checkers_room), Opened = queue.Queue<Int>.new(1) {
