@@ -5,7 +5,8 @@ None.
 
 ## Rules that must always hold
 1. When I resume from my cursor, I get every later event once, in the order that everyone gets them,
-   even after a restart. If the server can't do that, it refuses my cursor.
+   even after a restart. If the server can't do that, it refuses my cursor. With a selection, I get
+   just the selected ones, live or replayed, and resuming from a `caught_up` cursor skips none.
 2. I'm told that a verdict is withdrawn before I'm given another on the same claim, wherever my
    connection drops.
 3. My correction or retraction is accepted only if the verdict that I named is still current, so
@@ -17,6 +18,10 @@ None.
 6. Somebody else's slow connection doesn't hold up mine.
 7. Whatever crowd is on the public address, I can get in on the fact-checkers' address and correct
    a verdict.
+8. While I keep my selection, I'm told of the withdrawal of every verdict that I was sent, however
+   its correction changes the topics. A replacement still comes after its tombstone.
+9. Somebody else's search of a long history for a rare topic holds up neither my corrections nor my
+   live events.
 
 ## Other rules that a user would notice
 - Newsrooms don't sign in. So strangers can take all the room that there is for subscribers, and a
@@ -35,7 +40,8 @@ None.
 - A 32nd of the public address's connections are kept for fact-checkers too. Once the rest are taken,
   a new connection there gets `full` unless it begins with `sign_in`.
 - Subscribers and look-ups take turns at reading, and changes don't wait for them. So while many
-  newsrooms catch up, a live event waits for one batch to go to each of them.
+  newsrooms catch up, a live event waits for one batch to be read for each of them. Events that a
+  selection passes over count toward its batch.
 - A request has 30 seconds to arrive once it has begun, and a shutdown waits 4 seconds at most.
 - A connection that signs in again acts as the later fact-checker, or is closed for a wrong token.
 - After 30 wrong tokens, a client with a public IP address gets `too_many_tries`, and one more try
