@@ -163,10 +163,14 @@ def check_data_is_exclusive():
             assert os.stat(path).st_mode & 0o077 == 0, path
 
 
+def unpack_fixture(name):
+    shutil.unpack_archive(os.path.join(os.path.dirname(__file__), f"fixtures/{name}.tar.gz"))
+
+
 def check_old_blank_verdicts():
     """Verdicts that were saved before invisible text counted as blank are served as they were, and
     can be corrected. The build of commit 170412d wrote this folder, less its two `room` files."""
-    shutil.unpack_archive(os.path.join(os.path.dirname(__file__), "fixtures/blank-verdicts.tar.gz"))
+    unpack_fixture("blank-verdicts")
     crime = verdict(sources=["\u200b"])
     taxes = {**verdict(), "statement": "\u3164", "rating": "\0\ufeff"}
     saved = [
@@ -186,6 +190,20 @@ def check_old_blank_verdicts():
 
     with running(data="blank-verdicts"):
         assert subscriber().events(4)[:2] == saved
+
+
+def check_folder_from_before_topics():
+    """The build of commit d33c892 wrote this folder, less its two `room` files, and replayed it as
+    just these bytes."""
+    unpack_fixture("before-topics")
+    replay = (
+        b'{"type":"verdict","id":"1-69953c3e","claim":"flu","by":"ann",'
+        b'"at":"2027-01-06T14:34:16.379Z","verdict":{"statement":"Flu doubled","rating":"false",'
+        b'"explanation":"","sources":["https://a.test/1"]}}\n{"type":"caught_up"}\n'
+    )
+
+    with running(data="before-topics"):
+        assert subscriber().lines.read(len(replay)) == replay
 
 
 def limit_open_files(count=MAX_OPEN_FILES):
@@ -413,6 +431,7 @@ def main():
     # An empty token would let anyone sign in.
     assert exit_code(launch(checkers="ann:")) == 2
     check_old_blank_verdicts()
+    check_folder_from_before_topics()
     check_held_port()
     check_separate_rooms()
     for kind in OPENINGS:
