@@ -119,6 +119,17 @@ pub fn correct(id: Str, rating: Str) -> Text {
     .replace("ID", id)
 }
 
+// Adds `topics`, which is JSON, to a publish or a correction.
+pub fn with_topics(request: Str, topics: Str) -> Text {
+  request.replace(`"verdict":`, "\"topics\":{topics},\"verdict\":")
+}
+
+// Returns an event's `topics` as JSON, or "" if it has no such field.
+pub fn topics_of(event: Str) -> Text {
+  (_, rest) = event.cut_text(`"topics":`)
+  rest.map(text => "{text.cut(']').0}]") else ""
+}
+
 pub fn retract(id: Str) -> Text {
   json.object().put("type", "retract").put("withdraws", id).put("reason", "bad source").finish()
 }

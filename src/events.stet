@@ -8,6 +8,15 @@ pub type ClaimId = Text
   where 1 <= it.size <= max_claim_size and it.bytes.all(byte => byte is '!'..='~'),
     "must be 1 to 256 visible ASCII characters"
 
+pub type Topic = Text
+  where 1 <= it.size <= 32 and it.bytes.all(byte => byte is 'a'..='z' | '0'..='9' | '-'),
+    "must be 1 to 32 characters from a-z, 0-9 and -"
+
+// What one verdict is about.
+pub type Topics = List<Topic>
+  where it.size <= 8 and it.all(topic => it.count(other => other == topic) == 1),
+    "must be at most 8 different topics"
+
 pub type Words = Text where not unicode.trim(it).is_empty(), "can't be blank"
 pub type Sources = List<Words> where not it.is_empty(), "needs at least one source"
 
@@ -78,7 +87,9 @@ pub type Body = verdict(verdict: Verdict, replaces: EventId?) | tombstone(Tombst
 // event is its replacement.
 pub data Tombstone { withdraws: EventId, reason: Text, replaced_by: EventId? }
 
-pub data Event { claim_id: ClaimId, stamp: Stamp, body: Body }
+// A tombstone's `topics` are those of the verdict that it withdraws and then of any replacement, so
+// that an event alone says who it's for. Only a verdict's are shown to clients.
+pub data Event { claim_id: ClaimId, stamp: Stamp, body: Body, topics: List<Topic> = [] }
 
 // Roughly how many bytes the event takes, in memory or on the wire.
 pub fn Event.weight(self) -> Int {
@@ -87,7 +98,7 @@ pub fn Event.weight(self) -> Int {
     :tombstone(tombstone) => tombstone.reason.size
   }
 
-  128 + @claim_id.size + @stamp.by.size + body_weight
+  128 + @claim_id.size + @stamp.by.size + body_weight + @topics.sum(topic => topic.size + 32)
 }
 
 fn Verdict.weight(self) -> Int {

@@ -3,7 +3,9 @@ part history_spec
 
 import server/saved_state
 import server/store
-import ./events { Body, ClaimId, Entry, Event, EventId, NewVerdict, Position, Stamp, Tombstone }
+import ./events {
+  Body, ClaimId, Entry, Event, EventId, NewVerdict, Position, Stamp, Tombstone, Topic, Topics,
+}
 
 pub type History {
   // The position of the newest event, or 0 if there's none.
@@ -92,6 +94,7 @@ pub fn History.publish(
   claim_id: ClaimId,
   follows: EventId?,
   verdict: NewVerdict,
+  topics: Topics?,
   stamp: Stamp,
 ) -> EventId fails Refusal {
   claim if old @is_valid() { @is_valid() }
@@ -102,14 +105,16 @@ pub fn History.publish(
   claim if old @is_valid() { succeeds == old @is_open(claim_id, follows) }
   claim if fails { identical(self, old self) }
   claim if succeeds {
+    body = Body.verdict(verdict.to_saved(), none)
     @last == old @last + 1
-      and @ends_with(result, Event { claim_id, stamp, body: :verdict(verdict.to_saved(), none) })
+      and @ends_with(result, Event { claim_id, stamp, body, topics: topics else [] })
   }
 
   latest = @latest_on(claim_id)
   if latest is some(entry) and entry.event.body is :verdict(_, _) { fail Refusal.already_published }
   if latest?.id() != follows { fail Refusal.claim_changed }
-  @append(Event { claim_id, stamp, body: :verdict(verdict.to_saved(), none) })
+  body = Body.verdict(verdict.to_saved(), none)
+  @append(Event { claim_id, stamp, body, topics: topics else [] })
 }
 
 // Withdraws a current verdict, and returns the tombstone's id.
@@ -120,22 +125,24 @@ pub fn History.retract(edit self, id: EventId, reason: Str, stamp: Stamp) -> Eve
   claim if succeeds { @last == old @last + 1 and @withdraws(@last, id.position) }
   claim if succeeds {
     body = Body.tombstone(Tombstone { withdraws: id, reason, replaced_by: none })
-    old @events.row(id.position) is some(withdrawn)
-      and @ends_with(result, Event { claim_id: withdrawn.claim_id, stamp, body })
+    old @events.row(id.position) is some(Event { claim_id, topics, .. })
+      and @ends_with(result, Event { claim_id, stamp, body, topics })
   }
 
-  claim_id = @claim_of_current(id)
+  Event { claim_id, topics, .. } = @current_verdict(id)
   tombstone = Tombstone { withdraws: id, reason, replaced_by: none }
-  @append(Event { claim_id, stamp, body: :tombstone(tombstone) })
+  @append(Event { claim_id, stamp, body: :tombstone(tombstone), topics })
 }
 
 // Withdraws a current verdict and then replaces it, and returns the replacement's id. They're two
-// events, so that a subscriber's cursor can rest between them.
+// events, so that a subscriber's cursor can rest between them. Without `new_topics`, the
+// replacement keeps the old verdict's.
 pub fn History.correct(
   edit self,
   id: EventId,
   reason: Str,
   verdict: NewVerdict,
+  new_topics: Topics?,
   stamp: Stamp,
 ) -> EventId fails Refusal {
   // It's accepted exactly when the verdict stands, and afterward it doesn't. So of two corrections
@@ -150,32 +157,41 @@ pub fn History.correct(
   // Both events are on the old verdict's claim, have this change's stamp, and name each other.
   claim if succeeds {
     body = Body.tombstone(Tombstone { withdraws: id, reason, replaced_by: result })
-    old @events.row(id.position) is some(Event { claim_id, .. })
-      and @events.row(@last - 1) == Event { claim_id, stamp, body }
-      and @ends_with(result, Event { claim_id, stamp, body: :verdict(verdict.to_saved(), id) })
+    new_body = Body.verdict(verdict.to_saved(), id)
+    old @events.row(id.position) is some(Event { claim_id, topics: old_topics, .. })
+      and @events.row(@last - 1) is some(first)
+      and first == Event { claim_id, stamp, body, topics: first.topics }
+      and first.topics == old_topics + (new_topics else old_topics)
+      and @ends_with(result, Event {
+        claim_id,
+        stamp,
+        body: new_body,
+        topics: new_topics else old_topics,
+      })
   }
 
-  claim_id = @claim_of_current(id)
+  Event { claim_id, topics: old_topics, .. } = @current_verdict(id)
+  topics: List<Topic> = new_topics else old_topics
   replaced_by = EventId { position: @last + 2, tag: stamp.tag }
   tombstone = Tombstone { withdraws: id, reason, replaced_by }
-  _ = @append(Event { claim_id, stamp, body: :tombstone(tombstone) })
-  @append(Event { claim_id, stamp, body: :verdict(verdict.to_saved(), id) })
+  _ = @append(Event { claim_id, stamp, body: :tombstone(tombstone), topics: old_topics + topics })
+  @append(Event { claim_id, stamp, body: :verdict(verdict.to_saved(), id), topics })
 }
 
-// Returns the claim that a verdict is about, and fails unless that verdict still stands.
-fn History.claim_of_current(self, id: EventId) -> ClaimId fails Refusal {
+// Returns a verdict's event, and fails unless that verdict still stands.
+fn History.current_verdict(self, id: EventId) -> Event fails Refusal {
   claim if @is_valid() { succeeds == @stands(id) }
   claim if succeeds {
     @has_id(id)
       and @is_verdict_at(id.position)
-      and @is_about(id.position, result)
-      and @latest.row(result) == id.position
+      and @events.row(id.position) == result
+      and @latest.row(result.claim_id) == id.position
   }
 
   event = @find(id) else fail Refusal.unknown_verdict
   if event.body is not :verdict(_, _) { fail Refusal.unknown_verdict }
   if @latest.get(event.claim_id) != id.position { fail Refusal.not_current }
-  event.claim_id
+  event
 }
 
 fn History.append(edit self, event: Event) -> EventId {

@@ -1,7 +1,9 @@
 // The messages on the wire. Each is one line of JSON, whose "type" says what it is. README.md
 // describes them for a client's author.
 import json { Json }
-import ./events { Body, ClaimId, Entry, Event, EventId, NewVerdict, Stamp, Tombstone, Verdict }
+import ./events {
+  Body, ClaimId, Entry, Event, EventId, NewVerdict, Stamp, Tombstone, Topic, Topics, Verdict,
+}
 
 pub const max_request_size = 64 << 10
 
@@ -19,10 +21,22 @@ pub Request is Json { tag = :member("type") }
 
 pub data SignIn { token: Text }
 
-pub data Publish { claim_id: ClaimId, follows: EventId? = none, verdict: NewVerdict }
+pub data Publish {
+  claim_id: ClaimId,
+  follows: EventId? = none,
+  verdict: NewVerdict,
+  topics: Topics? = none,
+}
+
 pub Publish is Json { claim_id as "claim" }
 
-pub data Correct { replaces: EventId, reason: Text = "", verdict: NewVerdict }
+pub data Correct {
+  replaces: EventId,
+  reason: Text = "",
+  verdict: NewVerdict,
+  topics: Topics? = none,
+}
+
 pub data Retract { withdraws: EventId, reason: Text = "" }
 
 pub data LookUp { claim_id: ClaimId }
@@ -56,6 +70,7 @@ pub data VerdictEvent {
   at: Moment,
   replaces: EventId?,
   verdict: Verdict,
+  topics: List<Topic>?,
 }
 
 pub VerdictEvent is Json { claim_id as "claim" }
@@ -98,11 +113,13 @@ pub fn problem(code: Code) -> Message { :error(Problem { code, message: code.exp
 pub fn event_message(entry: Entry) -> Message {
   claim result.carries(entry)
 
-  Event { claim_id, stamp: Stamp { by, at, .. }, body } = entry.event
+  Event { claim_id, stamp: Stamp { by, at, .. }, body, topics } = entry.event
   id = entry.id()
   match body {
-    :verdict(verdict, replaces) =>
-      :verdict(VerdictEvent { id, claim_id, by, at, replaces, verdict })
+    :verdict(verdict, replaces) => {
+      shown = if topics.is_empty() { none } else { some(topics) }
+      :verdict(VerdictEvent { id, claim_id, by, at, replaces, verdict, topics: shown })
+    }
     :tombstone(Tombstone { withdraws, reason, replaced_by }) =>
       :tombstone(TombstoneEvent { id, claim_id, by, at, withdraws, reason, replaced_by })
   }
@@ -116,7 +133,7 @@ pub fn Message.ends_connection(self) -> Bool { self is :error(it) and it.code.en
 
 pub spec fn Message.is_error(self, code: Code) -> Bool { self is :error(it) and it.code == code }
 
-// Whether a client could rebuild just this entry from the message.
+// Whether a client could rebuild just this entry from the message, apart from a tombstone's topics.
 pub spec fn Message.carries(self, entry: Entry) -> Bool {
   (id, claim_id, by, at, body) = match self {
     :verdict(it) => (it.id, it.claim_id, it.by, it.at, Body.verdict(it.verdict, it.replaces))
@@ -125,6 +142,7 @@ pub spec fn Message.carries(self, entry: Entry) -> Bool {
     else => return false
   }
 
+  topics = if self is :verdict(it) { it.topics else [] } else { entry.event.topics }
   entry.position == id.position
-    and entry.event == Event { claim_id, stamp: Stamp { by, at, tag: id.tag }, body }
+    and entry.event == Event { claim_id, stamp: Stamp { by, at, tag: id.tag }, body, topics }
 }

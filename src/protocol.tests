@@ -42,3 +42,16 @@ test "a claim's id has 1 to 256 visible characters" {
 test "a misspelled field is refused" {
   expect complaint("explanation", "explaination").contains("explaination")
 }
+
+test "a topic has 1 to 32 small letters, digits and dashes" {
+  request = client.with_topics(publish("crime", "false"), `["TOPIC"]`)
+  refusal = `"topics[0]": must be 1 to 32 characters from a-z, 0-9 and -`
+  expect complaint("TOPIC", "t".repeat(32), request) == "nothing"
+  expect complaint("TOPIC", each("", "t".repeat(33)), request) == refusal
+  for code in 0..256 {
+    topic = "{Char(u8(code))}"
+    is_allowed = "abcdefghijklmnopqrstuvwxyz0123456789-".contains(topic)
+    expect complaint(`"TOPIC"`, json.encode(topic), request)
+      == if is_allowed { "nothing" } else { refusal }
+  }
+}

@@ -32,12 +32,12 @@ pub fn handle_connection(
   tokens: config.Tokens,
 ) {
   // Whatever is done was asked for on this connection, with just those fields.
-  claim before History.publish(_, claim_id, follows, verdict, _) {
-    was_requested(:publish(protocol.Publish { claim_id, follows, verdict }))
+  claim before History.publish(_, claim_id, follows, verdict, topics, _) {
+    was_requested(:publish(protocol.Publish { claim_id, follows, verdict, topics }))
   }
 
-  claim before History.correct(_, replaces, reason, verdict, _) {
-    was_requested(:correct(protocol.Correct { replaces, reason, verdict }))
+  claim before History.correct(_, replaces, reason, verdict, topics, _) {
+    was_requested(:correct(protocol.Correct { replaces, reason, verdict, topics }))
   }
 
   claim before History.retract(_, withdraws, reason, _) {
@@ -93,10 +93,10 @@ pub fn handle_connection(
       reply = match request {
         :sign_in(it) => sign_in(edit checker, connection.socket, it.token, tokens)
         :publish(it) => save(checker, (history, stamp) => {
-          history.publish(it.claim_id, it.follows, it.verdict, stamp)
+          history.publish(it.claim_id, it.follows, it.verdict, it.topics, stamp)
         })
         :correct(it) => save(checker, (history, stamp) => {
-          history.correct(it.replaces, it.reason, it.verdict, stamp)
+          history.correct(it.replaces, it.reason, it.verdict, it.topics, stamp)
         })
         :retract(it) =>
           save(checker, (history, stamp) => { history.retract(it.withdraws, it.reason, stamp) })
