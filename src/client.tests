@@ -67,6 +67,11 @@ pub fn subscription(cursor: Str) -> Text {
   if cursor.is_empty() { request.finish() } else { request.put("cursor", cursor).finish() }
 }
 
+// A subscription with a selection, which is the JSON of its fields, as in `"topics":["health"]`.
+pub fn selecting(selection: Str, cursor: Str = "") -> Text {
+  subscription(cursor).replace("}", ",{selection}}")
+}
+
 pub fn events(lines: [Text]) -> List<Text> { lines.filter(line => kind(line) != "caught_up") }
 
 pub fn ids(lines: [Text]) -> List<Text> { events(lines).map(line => field(line, "id")) }

@@ -6,17 +6,19 @@ import server/listener
 import server/saved_state
 import ./events { Entry, EventId }
 import ./history { History, database }
-import ./protocol { Message, Problem }
+import ./protocol { CaughtUp, Message, Problem }
 import ./reads
+import ./selection { Selection }
 
-// A subscriber that stops reading holds this much in memory, and one more event.
+// A subscriber that stops reading holds this much in memory, and one more event. Events that are
+// passed over count too, so that a search for a rare topic takes turns like any other read.
 const batch_weight = 32 << 10
 
 // `caught_up` is repeated this often, so that a subscriber can tell a quiet feed from a dead one.
 const heartbeat_interval = 15s
 
-pub fn follow(edit connection: listener.Connection, cursor: EventId?) {
-  farewell = stream(edit connection, cursor) catch error.Error(failure) {
+pub fn follow(edit connection: listener.Connection, cursor: EventId?, selection: Selection) {
+  farewell = stream(edit connection, cursor, selection) catch error.Error(failure) {
     Log.line("can't read the history: {failure}")
     protocol.problem(:unavailable)
   }
@@ -25,14 +27,18 @@ pub fn follow(edit connection: listener.Connection, cursor: EventId?) {
 }
 
 // If the server ends the subscription, this returns the message that says why.
-fn stream(edit connection: listener.Connection, cursor: EventId?) -> Message {
+fn stream(edit connection: listener.Connection, cursor: EventId?, selection: Selection) -> Message {
   // Each batch starts where the one before it ended, and the first starts at the cursor.
-  claim before send_batch(_, sent) { has_reached(cursor, sent) }
+  claim before send_batch(_, reached, selected) {
+    has_reached(cursor, reached) and identical(selected, selection)
+  }
 
-  // `caught_up` is only sent to a subscriber that has been sent all that's saved.
-  claim before send_caught_up(_) {
-    last saved_state.Database<History>.state(_) returned saved
-      and any sent: Size { has_reached(cursor, sent) and saved.last <= sent }
+  // `caught_up` is only sent to a subscriber that has been through all that's saved.
+  claim before send_caught_up(_, reached, selected) {
+    has_reached(cursor, reached)
+      and identical(selected, selection)
+      and last saved_state.Database<History>.state(_) returned saved
+      and saved.last <= position_of(reached)
   }
 
   // Nothing else is sent, apart from the error at the end.
@@ -42,102 +48,126 @@ fn stream(edit connection: listener.Connection, cursor: EventId?) -> Message {
     listener.Connection.wait_for_input_or,
   ]
   claim if succeeds { result is :error(_) }
-  claim if succeeds {
-    result.is_error(:unknown_cursor) == start_position returned none
-  }
+  claim if succeeds { result.is_error(:unknown_cursor) == is_known returned false }
 
-  var sent = start_position(cursor) else return protocol.problem(:unknown_cursor)
+  if not is_known(cursor) { return protocol.problem(:unknown_cursor) }
+
+  // `reached` is the newest event that was sent or passed over.
+  var reached = cursor, caught_up_due = Clock.monotonic()
   loop {
-    while sent < database.state().last {
-      invariant has_reached(cursor, sent)
+    while position_of(reached) < database.state().last {
+      invariant has_reached(cursor, reached)
 
       if listener.is_draining() { return protocol.problem(:shutting_down) }
-      sent = send_batch(edit connection, sent)
+      batch = send_batch(edit connection, reached, selection)
+      reached = batch.end
+      if not batch.lines.is_empty() { caught_up_due = Clock.monotonic() }
     }
 
-    send_caught_up(edit connection)
-    news = database.watch(history => history.last > sent)
-    if connection.wait_for_input_or(news.key, heartbeat_interval, () => news.is_due()) is :input {
+    if Clock.monotonic() >= caught_up_due {
+      send_caught_up(edit connection, reached, selection)
+      caught_up_due = Clock.monotonic() + heartbeat_interval
+    }
+
+    news = database.watch(history => history.last > position_of(reached))
+    timeout = caught_up_due - Clock.monotonic()
+    if connection.wait_for_input_or(news.key, timeout, () => news.is_due()) is :input {
       return :error(Problem { code: :bad_request, message: "a subscriber can't send requests" })
     }
   }
 }
 
+fn position_of(cursor: EventId?) -> Int { cursor?.position else 0 }
+
 // Whether the subscriber's cursor was accepted, and it and the batches so far have led to
-// `position`.
-spec fn has_reached(cursor: EventId?, position: Size) -> Bool {
-  start_position(cursor) returned some(_)
+// `reached`.
+spec fn has_reached(cursor: EventId?, reached: EventId?) -> Bool {
+  is_known(cursor) returned true
     and if send_batch called {
-      last send_batch returned end and end == position
+      last send_batch returned batch and batch.end == reached
     } else {
-      position == (cursor?.position else 0)
+      reached == cursor
     }
 }
 
-fn start_position(cursor: EventId?) -> Size? {
+fn is_known(cursor: EventId?) -> Bool {
   // A cursor is accepted exactly when the saved history has an event with that id.
   claim if succeeds {
     match cursor {
-      none => result == 0
-      some(id) => last saved_state.Database<History>.state(_) returned saved
-        and result == if saved.has_id(id) { some(id.position) } else { none }
+      none => result
+      some(id) =>
+        last saved_state.Database<History>.state(_) returned saved and result == saved.has_id(id)
     }
   }
 
-  id = cursor else return 0
-  is_known = reads.in_turn(history => history.find(id) is not none)
-  if is_known { id.position } else { none }
+  id = cursor else return true
+  reads.in_turn(history => history.find(id) is not none)
 }
 
-// Sends the next events after `sent`, and returns the position of the last of them.
-fn send_batch(edit connection: listener.Connection, sent: Size) -> Size {
+// Goes through the next events after `cursor`, and sends those that are selected.
+fn send_batch(
+  edit connection: listener.Connection,
+  cursor: EventId?,
+  selection: Selection,
+) -> Batch {
   // The connection is given that batch's lines, once, and a failure isn't hidden.
   claim before listener.Connection.send(_, bytes) {
-    last read_batch(sent) returned batch and bytes == batch.lines.bytes
+    last read_batch(cursor, selection) returned batch and bytes == batch.lines.bytes
   }
 
   claim listener.Connection.send.calls.size <= 1
   claim if succeeds {
     listener.Connection.send returned _
-      and last read_batch(sent) returned batch
-      and result == batch.end
+      and last read_batch(cursor, selection) returned batch
+      and result == batch
   }
 
   claim read_batch.calls.size == 1
   claim never uses network.io except [listener.Connection.send]
 
-  batch = read_batch(sent)
+  batch = read_batch(cursor, selection)
   connection.send(batch.lines)
   connection.mark_idle()
-  batch.end
+  batch
 }
 
 // A batch may wait a long time for its subscriber, so it has just the text of its events. An event
-// itself can take ten times as much memory. `end` is the position of the last one.
-data Batch { lines: Text, end: Size }
+// itself can take ten times as much memory. `end` is the last one that was read, selected or not.
+data Batch { lines: Text, end: EventId? }
 
-fn read_batch(sent: Size) -> Batch {
+fn read_batch(cursor: EventId?, selection: Selection) -> Batch {
   claim if succeeds {
     last saved_state.Database<History>.state(_) returned saved
-      and last lines_of(entries) returned lines
-      and saved.come_next(sent, entries)
-      and result == Batch { lines, end: sent + entries.size }
+      and last lines_of(entries, selection) returned lines
+      and saved.come_next(position_of(cursor), entries)
+      and result == Batch { lines, end: entries.last()?.id() else cursor }
   }
 
-  entries = reads.in_turn(history => history.entries_after(sent, batch_weight))
-  Batch { lines: lines_of(entries), end: sent + entries.size }
+  entries = reads.in_turn(history => history.entries_after(position_of(cursor), batch_weight))
+  Batch { lines: lines_of(entries, selection), end: entries.last()?.id() else cursor }
 }
 
-fn lines_of(entries: [Entry]) -> Text {
-  // There's one line for each entry, in order.
-  claim result.bytes == entries.flat_map(entry => protocol.event_message(entry).line().bytes)
+fn lines_of(entries: [Entry], selection: Selection) -> Text {
+  // There's one line for each selected entry, in order, and no other.
+  claim result.bytes == entries
+    .filter(entry => selection.has(entry.event))
+    .flat_map(entry => protocol.event_message(entry).line().bytes)
 
-  entries.map(entry => protocol.event_message(entry).line()).join("")
+  var lines = ""
+  for entry in entries {
+    if selection.has(entry.event) { lines.add(protocol.event_message(entry).line()) }
+  }
+
+  lines
 }
 
-fn send_caught_up(edit connection: listener.Connection) {
-  claim before listener.Connection.send(_, bytes) { bytes == Message.caught_up.line().bytes }
+fn send_caught_up(edit connection: listener.Connection, reached: EventId?, selection: Selection) {
+  claim before listener.Connection.send(_, bytes) {
+    shown = if selection is :only(_, _) { reached } else { none }
+    bytes == Message.caught_up(CaughtUp { cursor: shown }).line().bytes
+  }
 
-  connection.send(Message.caught_up.line())
+  cursor = if selection is :everything { none } else { reached }
+  connection.send(Message.caught_up(CaughtUp { cursor }).line())
   connection.mark_idle()
 }

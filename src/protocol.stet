@@ -4,6 +4,7 @@ import json { Json }
 import ./events {
   Body, ClaimId, Entry, Event, EventId, NewVerdict, Stamp, Tombstone, Topic, Topics, Verdict,
 }
+import ./selection { Selection }
 
 pub const max_request_size = 64 << 10
 
@@ -42,8 +43,22 @@ pub data Retract { withdraws: EventId, reason: Text = "" }
 pub data LookUp { claim_id: ClaimId }
 pub LookUp is Json { claim_id as "claim" }
 
+pub type FollowedTopics = List<Topic> where it.size <= 64, "must be at most 64 topics"
+pub type FollowedClaims = List<ClaimId> where it.size <= 1000, "must be at most 1000 claims"
+
 // With no cursor, it starts from the first event.
-pub data Subscribe { cursor: EventId? = none }
+pub data Subscribe {
+  cursor: EventId? = none,
+  topics: FollowedTopics? = none,
+  claims: FollowedClaims? = none,
+}
+  where (topics is none and claims is none) or (topics?.size else 0) + (claims?.size else 0) > 0,
+    "a selection has to name a topic or a claim"
+
+pub fn Subscribe.selection(self) -> Selection {
+  if @topics is none and @claims is none { return :everything }
+  :only(Set.of(@topics else []), Set.of(@claims else []))
+}
 
 // An unknown field is an error, so that a misspelled one isn't taken as left out.
 pub fn parse(line: [u8]) -> Request fails json.Error { json.decode_strict<Request>(line) }
@@ -55,13 +70,14 @@ pub type Message =
   | accepted(Accepted)
   | verdict(VerdictEvent)
   | tombstone(TombstoneEvent)
-  | caught_up
+  | caught_up(CaughtUp)
   | error(Problem)
 
 pub Message is Json { tag = :member("type") }
 
 pub data SignedIn { name: Text }
 pub data Accepted { id: EventId }
+pub data CaughtUp { cursor: EventId? }
 
 pub data VerdictEvent {
   id: EventId,

@@ -45,8 +45,10 @@ pub fn handle_connection(
   }
 
   claim before look_up(claim_id) { was_requested(:look_up(protocol.LookUp { claim_id })) }
-  claim before feed.stream(_, cursor) {
-    was_requested(:subscribe(protocol.Subscribe { cursor })) and feed.stream never called
+  claim before feed.stream(_, cursor, selection) {
+    feed.stream never called and any protocol.parse returned :subscribe(it) {
+      it.cursor == cursor and it.selection() == selection
+    }
   }
 
   // The client is sent what `save` or `look_up` answered, before its next request is read.
@@ -101,7 +103,7 @@ pub fn handle_connection(
         :retract(it) =>
           save(checker, (history, stamp) => { history.retract(it.withdraws, it.reason, stamp) })
         :look_up(it) => look_up(it.claim_id)
-        :subscribe(it) => return feed.follow(edit connection, it.cursor)
+        :subscribe(it) => return feed.follow(edit connection, it.cursor, it.selection())
       }
 
       (reply.line(), reply.ends_connection())

@@ -1,9 +1,9 @@
 // Scenes in which verdicts have topics, and newsrooms follow some of the feed.
 import json
-import server/scenarios { write_bytes }
+import server/scenarios { wait, write_bytes }
 import ./client {
-  accept, ask, correct, ids, kind, look_up, publish, republish, retract, subscribe, topics_of,
-  with_topics,
+  accept, ask, correct, field, ids, kind, look_up, publish, receive, republish, retract, selecting,
+  subscribe, topics_of, with_topics,
 }
 import ./main
 
@@ -87,5 +87,147 @@ test "a change with bad topics is refused, and adds no event" {
     reply = write_bytes("ann", "{request}\n", 1s)
     expect kind(reply.bytes().utf8_lossy()) == "bad_request" and reply.is_closed()
     expect ids(subscribe("news")) == id[1..]
+  })
+}
+
+// ## Following some of the feed
+
+const health = `"topics":["health"]`
+const science = `"topics":["science"]`
+
+// Subscribes on a connection that stays open, and returns the lines that arrive.
+fn follow(connection: Str, selection: Str, cursor: Str = "") -> List<Text> {
+  client.exchange(connection, "{selecting(selection, cursor)}\n", 1s)
+}
+
+// Writes an event as its position, and `caught_up` as its cursor's in brackets, as in "1 4 [4]".
+// Each has to read just as it should, and any other line is written as its kind.
+fn outline(lines: [Text]) -> Text {
+  var names = Map<Text, Text>()
+  for i, event in whole_feed() {
+    names[event] = "{i + 1}"
+    names[`{"type":"caught_up","cursor":"ID"}`.replace("ID", field(event, "id"))] = "[{i + 1}]"
+  }
+
+  lines.map(line => copy (names.get(line) else kind(line))).join(" ")
+}
+
+fn replay(selection: Str, cursor: Str = "") -> Text {
+  outline(client.send_all([selecting(selection, cursor)]))
+}
+
+test "a selection gets the verdicts with its topics or claims, once each" {
+  with_server(() => {
+    _ = publish_four()
+    expect replay(health) == "1 4 [4]"
+    expect replay(`"topics":["economy","health","health"]`) == "1 2 4 [4]"
+    expect replay(`"topics":["housing"],"claims":["moon"]`) == "2 3 [4]"
+    expect replay(`"topics":null,"claims":["health","Moon"]`) == "[4]"
+  })
+}
+
+test "without a selection, a subscriber gets the whole feed and no cursor" {
+  with_server(() => {
+    _ = publish_four()
+    request = each(client.subscription(""), selecting(`"topics":null`), selecting(`"claims":null`))
+    lines = client.send_all([request])
+    expect outline(lines) == "1 2 3 4 caught_up" and lines[4] == `{"type":"caught_up"}`
+  })
+}
+
+test "a tombstone goes to the topics on both sides of it, whether it's live or replayed" {
+  with_server(() => {
+    id = publish_four()
+    (selection, live, replayed) = each(
+      (health, "5 6 [6] 7 [8]", "5 6 7 [9]"),
+      (science, "7 8 [8] 9 [9]", "7 8 9 [9]"),
+      (`"claims":["flu"]`, "5 6 [6] 7 8 [8] 9 [9]", "5 6 7 8 9 [9]"),
+      (`"topics":["housing"]`, "", "[9]"),
+    )
+
+    expect outline(follow("news", selection, id[4])) == "[4]"
+    later = move_flu_and_retract_it(id)
+    expect outline(receive("news")) == live
+    expect replay(selection, id[4]) == replayed
+    expect field(whole_feed()[6], "replaced_by") == later[8]
+  })
+}
+
+test "any event's id is a cursor for any selection, after a restart too" {
+  with_server(() => {
+    id = move_flu_and_retract_it(publish_four())
+    scenarios.kill()
+    scenarios.start([])
+    expect replay(science, id[7]) == "8 9 [9]"
+    expect replay(health, id[7]) == "[9]"
+    expect replay(health, id[3]) == "4 5 6 7 [9]"
+    expect replay(health, "3-00000000") == "unknown_cursor"
+  })
+}
+
+test "a verdict that has lost its topics only goes to those who follow its claim" {
+  with_server(() => {
+    id = clear_clinics_and_republish_flu(move_flu_and_retract_it(publish_four()))
+    expect replay(`"topics":["economy"]`, id[9]) == "10 [12]"
+    expect replay(science, id[9]) == "[12]"
+    expect replay(`"topics":[],"claims":["flu"]`, id[9]) == "12 [12]"
+  })
+}
+
+test "caught_up has no cursor while the history is empty" {
+  with_server(() => { expect follow("news", health) == [`{"type":"caught_up"}`] })
+}
+
+test "a fact-checker can follow a selection on their own address" {
+  with_server(() => {
+    _ = publish_four()
+    scenarios.connect_to("bo", client.checkers_port)
+    client.sign_in("bo", "bo")
+    expect outline(follow("bo", health)) == "1 4 [4]"
+  })
+}
+
+fn repeated(name: Str, count: Size, item: Text) -> Text {
+  "\"{name}\":{json.encode(List.filled(count, item))}"
+}
+
+test "a selection has to name something, and at most 64 topics and 1,000 claims" {
+  with_server(() => {
+    _ = publish_four()
+    largest = "{repeated("topics", 64, "housing")},{repeated("claims", 1000, "moon")}"
+    expect replay(largest) == "2 3 [4]"
+    expect replay(repeated("topics", 65, "housing")) == "bad_request"
+    expect replay(repeated("claims", 1001, "moon")) == "bad_request"
+    for selection in [
+      `"topics":[]`,
+      `"claims":[]`,
+      `"topics":[],"claims":[]`,
+      `"topics":null,"claims":[]`,
+      `"topics":["Health"],"claims":["flu"]`,
+      `"topics":["health"],"claims":["a b"]`,
+    ] {
+      expect replay(selection) == "bad_request"
+    }
+  })
+}
+
+test "events that are passed over cause no message, and don't put off the heartbeat" {
+  with_server(() => {
+    _ = clear_clinics_and_republish_flu(move_flu_and_retract_it(publish_four()))
+    since = scenarios.checkpoint()
+    expect outline(follow("news", `"claims":["tides"]`)) == "[12]"
+
+    // Another claim is published halfway through each second.
+    var heard = List<(Int, Text)>()
+    for second in 0..35 {
+      wait(Duration.from_ms(since.at + second * 1000 + 500 - scenarios.checkpoint().at))
+      _ = accept("ann", publish("other-{second}", "false"))
+      lines = client.exchange("news", "", 1ms)
+      if not lines.is_empty() { heard.push((second, outline(lines))) }
+    }
+
+    expect heard == [(15, "[27]"), (30, "[42]")]
+    _ = accept("ann", publish("tides", "true"))
+    expect outline(client.exchange("news", "", 1ms)) == "48 [48]"
   })
 }

@@ -90,8 +90,8 @@ def editor(port=PORT):
     return client
 
 
-def subscriber(cursor=None):
-    return Client({"type": "subscribe", "cursor": cursor})
+def subscriber(cursor=None, **selection):
+    return Client({"type": "subscribe", "cursor": cursor, **selection})
 
 
 def position(id):
@@ -194,7 +194,7 @@ def check_old_blank_verdicts():
 
 def check_folder_from_before_topics():
     """The build of commit d33c892 wrote this folder, less its two `room` files, and replayed it as
-    just these bytes."""
+    just these bytes. A correction can give its verdict a topic."""
     unpack_fixture("before-topics")
     replay = (
         b'{"type":"verdict","id":"1-69953c3e","claim":"flu","by":"ann",'
@@ -204,6 +204,9 @@ def check_folder_from_before_topics():
 
     with running(data="before-topics"):
         assert subscriber().lines.read(len(replay)) == replay
+        correction = {"type": "correct", "replaces": "1-69953c3e", "verdict": verdict()}
+        assert editor().ask({**correction, "topics": ["health"]})["type"] == "accepted"
+        assert subscriber(topics=["health"]).events(2) == subscriber("1-69953c3e").events(2)
 
 
 def limit_open_files(count=MAX_OPEN_FILES):
