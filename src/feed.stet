@@ -18,6 +18,7 @@ const batch_weight = 32 << 10
 const heartbeat_interval = 15s
 
 pub fn follow(edit connection: listener.Connection, cursor: EventId?, selection: Selection) {
+  connection.flush()  // A reply to an earlier request mustn't wait for a long search.
   farewell = stream(edit connection, cursor, selection) catch error.Error(failure) {
     Log.line("can't read the history: {failure}")
     protocol.problem(:unavailable)

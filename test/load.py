@@ -377,6 +377,45 @@ def check_busy_server():
             assert share_sent < 1 / 4, (way, share_sent)
 
 
+def publish_all(requests):
+    """Shares these among many editors, whose changes are saved together."""
+
+    def publish_share(share):
+        with contextlib.closing(editor()) as client:
+            for start in range(0, len(share), 100):
+                client.send(*(some := share[start : start + 100]))
+                assert all(client.receive()["type"] == "accepted" for _ in some)
+
+    with ThreadPoolExecutor(50) as pool:
+        list(pool.map(publish_share, [requests[i::50] for i in range(50)]))
+
+
+def check_rare_topic():
+    """While 20 subscribers search 50,000 verdicts, a correction is saved and sent in a second,
+    and so is the reply to a request that came right before one of the searches."""
+    with running(data="rare"):
+        ann = editor()
+        first = ann.ask(padded(publish("first"), 1000))["id"]
+        publish_all([padded(publish(f"{i}"), 1000) for i in range(49_998)])
+        last = ann.ask(padded({**publish("last"), "topics": ["rare"]}, 1000))["id"]
+        live = [subscriber(last), subscriber(last, claims=["first"])]
+        assert all(client.receive()["type"] == "caught_up" for client in live)
+
+        searchers = [subscriber(topics=["rare"]) for _ in range(19)]
+        searchers.append(Client(SIGN_IN, {"type": "subscribe", "topics": ["rare"]}))
+        began = time.monotonic()
+        assert searchers[-1].receive()["type"] == "signed_in"
+        newest = ann.ask({"type": "correct", "replaces": first, "verdict": verdict()})["id"]
+        for client in live:
+            tombstone, replacement = client.events(2)
+            assert (tombstone["withdraws"], replacement["id"]) == (first, newest)
+        assert time.monotonic() - began < 1
+
+        for client in searchers:
+            assert client.receive()["id"] == last
+            assert client.receive() == {"type": "caught_up", "cursor": newest}
+
+
 # Verdicts that take far more room in memory than on the wire, far less, and about the same.
 LARGE_VERDICTS = {
     "sources": verdict(sources=["s"] * 13_000),
@@ -440,6 +479,7 @@ def main():
     for kind in OPENINGS:
         check_retrying_crowd(kind)
     check_busy_server()
+    check_rare_topic()
     for shape in LARGE_VERDICTS:
         check_stalled_crowd(shape)
 
