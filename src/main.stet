@@ -61,8 +61,7 @@ fn run_listeners(options: Options, tokens: config.Tokens, limits: listener.Optio
   checkers_limits = listener.Options {
     ..limits,
     max_connections: checkers_room,
-    // A crowd can overload the core, and fact-checkers mustn't be held back or turned away for it.
-    queues_new_callers: false,
+    // A crowd can overload the core, and fact-checkers mustn't be turned away for it.
     accept_queue_timeout: forever,
   }
 

@@ -21,6 +21,9 @@ pub const options: listener.Options = listener.Options {
   shutdown_timeout: 4s,
   files_per_connection: 0,
   memory_per_connection: 4 * protocol.max_request_size,
+  // Searches keep the core busy, and the listener would then let in only 50 new clients a second,
+  // fact-checkers included. Reads already take turns, so nobody has to wait at the door.
+  queues_new_callers: false,
 }
 
 // Who an address is for.

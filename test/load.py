@@ -415,6 +415,12 @@ def check_rare_topic():
             assert client.receive()["id"] == last
             assert client.receive() == {"type": "caught_up", "cursor": newest}
 
+        # Nor do ten times as many keep a fact-checker waiting who connects right behind them.
+        searchers = [subscriber(topics=["rare"]) for _ in range(200)]
+        began = time.monotonic()
+        assert editor().ask({"type": "retract", "withdraws": newest})["type"] == "accepted"
+        assert time.monotonic() - began < 1
+
 
 # Verdicts that take far more room in memory than on the wire, far less, and about the same.
 LARGE_VERDICTS = {
