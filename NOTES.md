@@ -41,7 +41,7 @@ None.
   a new connection there gets `full` unless it begins with `sign_in`.
 - Subscribers and look-ups take turns at reading, and changes don't wait for them. So while many
   newsrooms catch up, a live event waits for one batch to be read for each of them. Events that a
-  selection passes over count toward its batch.
+  selection passes over count toward its batch. At most 16 reads are under way at once.
 - A request has 30 seconds to arrive once it has begun, and a shutdown waits 4 seconds at most.
 - A connection that signs in again acts as the later fact-checker, or is closed for a wrong token.
 - After 30 wrong tokens, a client with a public IP address gets `too_many_tries`, and one more try
