@@ -42,6 +42,9 @@ None.
 - Subscribers and look-ups take turns at reading, and changes don't wait for them. So while many
   newsrooms catch up, a live event waits for one batch to be read for each of them. Events that a
   selection passes over count toward its batch. At most 16 reads are under way at once.
+- A selection's replay covers what was saved when it subscribed, and no `caught_up` comes before its
+  end, however long the search takes. After that, 15 seconds of silence bring one even if there are
+  events still to be passed over. Its cursor says how far the search has come.
 - A request has 30 seconds to arrive once it has begun, and a shutdown waits 4 seconds at most.
 - A connection that signs in again acts as the later fact-checker, or is closed for a wrong token.
 - After 30 wrong tokens, a client with a public IP address gets `too_many_tries`, and one more try

@@ -34,12 +34,21 @@ fn stream(edit connection: listener.Connection, cursor: EventId?, selection: Sel
     has_reached(cursor, reached) and identical(selected, selection)
   }
 
-  // `caught_up` is only sent to a subscriber that has been through all that's saved.
+  // `caught_up` says just how far the batches have come, and that's past the end of the replay.
   claim before send_caught_up(_, reached, selected) {
     has_reached(cursor, reached)
       and identical(selected, selection)
-      and last saved_state.Database<History>.state(_) returned saved
-      and saved.last <= position_of(reached)
+      and any saved_state.Database<History>.state(_) returned saved {
+        saved.last <= position_of(reached)
+      }
+  }
+
+  // It's only sent to a subscriber that has been through all that's saved, or whose selection is
+  // passing over events.
+  claim before send_caught_up(_, reached, _) {
+    (last saved_state.Database<History>.state(_) returned saved
+        and saved.last <= position_of(reached))
+      or (selection is :only(_, _) and last send_batch returned batch and batch.lines.is_empty())
   }
 
   // Nothing else is sent, apart from the error at the end.
@@ -54,7 +63,8 @@ fn stream(edit connection: listener.Connection, cursor: EventId?, selection: Sel
   if not is_known(cursor) { return protocol.problem(:unknown_cursor) }
 
   // `reached` is the newest event that was sent or passed over.
-  var reached = cursor, caught_up_due = Clock.monotonic()
+  var reached = cursor, owes_caught_up = true, heartbeat_due = next_heartbeat()
+  replay_end = database.state().last
   loop {
     while position_of(reached) < database.state().last {
       invariant has_reached(cursor, reached)
@@ -62,21 +72,29 @@ fn stream(edit connection: listener.Connection, cursor: EventId?, selection: Sel
       if listener.is_draining() { return protocol.problem(:shutting_down) }
       batch = send_batch(edit connection, reached, selection)
       reached = batch.end
-      if not batch.lines.is_empty() { caught_up_due = Clock.monotonic() }
+      if selection is :everything or not batch.lines.is_empty() {
+        owes_caught_up = true
+        heartbeat_due = next_heartbeat()
+      } else if position_of(reached) >= replay_end and Clock.monotonic() >= heartbeat_due {
+        break  // Events may be saved faster than they can be passed over.
+      }
     }
 
-    if Clock.monotonic() >= caught_up_due {
+    if owes_caught_up or Clock.monotonic() >= heartbeat_due {
       send_caught_up(edit connection, reached, selection)
-      caught_up_due = Clock.monotonic() + heartbeat_interval
+      owes_caught_up = false
+      heartbeat_due = next_heartbeat()
     }
 
     news = database.watch(history => history.last > position_of(reached))
-    timeout = caught_up_due - Clock.monotonic()
+    timeout = heartbeat_due - Clock.monotonic()
     if connection.wait_for_input_or(news.key, timeout, () => news.is_due()) is :input {
       return :error(Problem { code: :bad_request, message: "a subscriber can't send requests" })
     }
   }
 }
+
+fn next_heartbeat() -> MonotonicTime { Clock.monotonic() + heartbeat_interval }
 
 fn position_of(cursor: EventId?) -> Int { cursor?.position else 0 }
 

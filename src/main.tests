@@ -2,6 +2,7 @@
 import fake_net
 import tasks
 import server/scenarios { close, connect_to, power_loss, set_disk_fault, start, wait, write_bytes }
+import server/slots
 import ./client {
   accept, ask, correct, events, field, ids, kind, kinds, look_up, publish, receive, republish,
   retract, sign_in, subscribe,
@@ -531,6 +532,65 @@ test "a shutdown ends a replay between events, and the subscriber can resume" {
     handled = ids(lines[..lines.size - 1])
     expect handled.size < published.size
     expect handled + ids(subscribe("again", handled.last() else "")) == published
+  })
+}
+
+// ## A selection that falls behind
+
+// Like main, but a reader only gets a turn each second, as it might in a large crowd.
+fn main_with_slow_turns() -> u8 {
+  {
+    options = cli.read<Options>("verdicts")
+    tokens = config.tokens_from_env("CHECKERS")
+    with saved_state.Store = saved_state_disk.open_in(database, "data") {
+      database.upkeep().run(() => {
+        tasks.cancel_when(() => run_listeners(options, tokens, talk.options), take_slow_turns)
+      })
+    }
+  } catch _ {
+    return 1
+  }
+
+  0
+}
+
+fn take_slow_turns() {
+  while slots.run_when_free("reads", () => 1, forever, () => tasks.sleep(1s)) is some(:woke) {}
+}
+
+fn follow_tides(connection: Str, cursor: Str = "") -> List<Text> {
+  request = client.selecting(`"claims":["tides"]`, cursor)
+  client.exchange(connection, "{request}\n", 1s)
+}
+
+// Each of these verdicts fills a batch.
+fn publish_batches(count: Int) {
+  for i in 0..count { _ = accept("ann", publish("large-{i}", "x".repeat(33_000))) }
+}
+
+test "a selection that falls behind a busy feed still gets heartbeats, which skip nothing" {
+  scenarios.run(main_with_slow_turns, settings: client.settings, () => {
+    client.sign_in("ann", "ann")
+    _ = follow_tides("news")
+    since = scenarios.checkpoint()
+    publish_batches(20)
+    tides = accept("ann", publish("tides", "true"))
+
+    [heartbeat] = client.exchange("news", "", 30s) else panic("there should be one line")
+    expect kind(heartbeat) == "caught_up"
+    expect 14_900 <= scenarios.checkpoint().at - since.at <= 16_100
+    _ = follow_tides("resumed", field(heartbeat, "cursor"))
+    for name in ["news", "resumed"] { expect ids(client.exchange(name, "", 14s)) == [tides] }
+  })
+}
+
+test "no heartbeat comes before the end of a long replay" {
+  scenarios.run(main_with_slow_turns, settings: client.settings, () => {
+    client.sign_in("ann", "ann")
+    publish_batches(20)
+    _ = accept("ann", publish("tides", "true"))
+    expect follow_tides("news") == []
+    expect client.kinds(client.exchange("news", "", 30s)) == ["verdict", "caught_up"]
   })
 }
 
