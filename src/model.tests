@@ -1,5 +1,7 @@
-// Runs generated actions on both the server and a plain model of SPEC.md, while a newsroom follows
-// the feed, and sometimes drops its connection before it has handled all that it was sent.
+// Runs generated actions on both the server and a plain model of SPEC.md, while newsrooms follow
+// the feed or a selection, and sometimes drop their connections before they have handled all that
+// they were sent.
+import json
 import server/scenarios { close, power_loss, start }
 import ./client { ask, field, kind }
 import ./main
@@ -7,11 +9,46 @@ import ./main
 type Claim = crime | taxes
 type Pick = Int where 0 <= it <= 3  // an earlier event, counting back from the newest
 
-type Action = publish(Claim) | correct(Pick) | retract(Pick) | handle_one_event_and_drop | restart
+type Topics = empty | health | science | both
+
+fn names(topics: Topics) -> List<Text> {
+  match topics {
+    :empty => []
+    :health => ["health"]
+    :science => ["science"]
+    :both => ["science", "health"]
+  }
+}
+
+fn giving(request: Text, topics: Topics?) -> Text {
+  client.with_topics(request, json.encode(names(topics else return request)))
+}
+
+data Selection { topics: Topics, subject: Claim? }
+
+// It also names a claim that nobody uses, so that it's never empty.
+fn Selection.request(self, cursor: Str) -> Text {
+  topics = json.encode(names(@topics))
+  claims: List<Text> = ["unused", @subject?.name else "unused"]
+  client.selecting("\"topics\":{topics},\"claims\":{json.encode(claims)}", cursor)
+}
+
+type Action =
+  | publish(Claim, Topics?)
+  | correct(Pick, Topics?)
+  | retract(Pick)
+  | handle_one_line_and_drop
+  | restart
 
 type Actions = List<Action> where it.size <= 20
 
-data ModelEvent { claim_id: Text, kind: Text, withdraws: Text = "" }
+data ModelEvent {
+  claim_id: Text,
+  kind: Text,
+  withdraws: Text = "",
+  replaces: Text = "",
+  topics: List<Text> = [],
+}
 
 // The ids are the server's to choose, so `ids` has what it sent for each of `events`.
 type Model { events: List<ModelEvent> = [], ids: List<Text> = [] }
@@ -20,7 +57,23 @@ fn Model.is_standing(self, at: Int) -> Bool {
   @events[at].kind == "verdict" and not @events.any(event => event.withdraws == @ids[at])
 }
 
-fn Model.publish(edit self, claim_id: Str) {
+fn Model.is_selected(self, at: Int, selection: Selection) -> Bool {
+  event = @events[at]
+  if selection.subject is some(subject) and subject.name == event.claim_id { return true }
+  for i, other in @events {
+    is_either_side = @ids[i] == event.withdraws or other.replaces == event.withdraws
+    counts = if event.kind == "verdict" { i == at } else { is_either_side }
+    if counts and other.topics.any(topic => names(selection.topics).has(topic)) { return true }
+  }
+
+  false
+}
+
+fn Model.selected_ids(self, selection: Selection) -> List<Text> {
+  List.filled_by(@ids.size, at => at).filter(at => @is_selected(at, selection)).map(at => @ids[at])
+}
+
+fn Model.publish(edit self, claim_id: Str, given: Topics?) {
   on_claim = List.filled_by(@events.size, at => at).filter(at => @events[at].claim_id == claim_id)
   request = match on_claim.last() {
     some(at) => client.republish(claim_id, @ids[at], "false")
@@ -28,15 +81,19 @@ fn Model.publish(edit self, claim_id: Str) {
   }
 
   is_free = not on_claim.any(at => @is_standing(at))
-  expect kind(ask("ann", request)) == if is_free { "accepted" } else { "already_published" }
-  if is_free { @events.push(ModelEvent { claim_id, kind: "verdict" }) }
+  expect kind(ask("ann", giving(request, given)))
+    == if is_free { "accepted" } else { "already_published" }
+  topics = names(given else :empty)
+  if is_free {
+    @events.push(ModelEvent { claim_id, kind: "verdict", topics })
+  }
 }
 
-fn Model.withdraw(edit self, pick: Pick, is_correction: Bool) {
+fn Model.withdraw(edit self, pick: Pick, is_correction: Bool, given: Topics? = none) {
   at = @events.size - 1 - pick
   id = @ids.get(at) else return
-  reply =
-    kind(ask("ann", if is_correction { client.correct(id, "true") } else { client.retract(id) }))
+  correction = giving(client.correct(id, "true"), given)
+  reply = kind(ask("ann", if is_correction { correction } else { client.retract(id) }))
   if not @is_standing(at) {
     expect reply == if @events[at].kind == "verdict" { "not_current" } else { "unknown_verdict" }
     return
@@ -45,7 +102,10 @@ fn Model.withdraw(edit self, pick: Pick, is_correction: Bool) {
   expect reply == "accepted"
   claim_id = @events[at].claim_id
   @events.push(ModelEvent { claim_id, kind: "tombstone", withdraws: id })
-  if is_correction { @events.push(ModelEvent { claim_id, kind: "verdict" }) }
+  topics = given.map(names) else @events[at].topics
+  if is_correction {
+    @events.push(ModelEvent { claim_id, kind: "verdict", replaces: id, topics })
+  }
 }
 
 // Expects the feed to be the model's events, and to begin as it did before.
@@ -56,6 +116,8 @@ fn Model.compare_with_feed(edit self) {
     claim_id: field(line, "claim"),
     kind: kind(line),
     withdraws: field(line, "withdraws"),
+    replaces: field(line, "replaces"),
+    topics: json.try_decode<List<Text>>(client.topics_of(line)) else [],
   })
 
   expect client.ids(lines).first_items(@ids.size) == @ids
@@ -63,45 +125,81 @@ fn Model.compare_with_feed(edit self) {
 }
 
 // `showing` has the id of the verdict that's on display for each claim.
-type Newsroom { handled: List<Text> = [], showing: Map<Text, Text> = Map() }
+type Newsroom {
+  selection: Selection? = none,
+  cursor: Text = "",
+  handled: List<Text> = [],
+  showing: Map<Text, Text> = Map(),
+}
+
+fn Newsroom.connect(self, connection: Str) -> List<Text> {
+  request = @selection?.request(@cursor) else client.subscription(@cursor)
+  client.exchange(connection, "{request}\n", 1s)
+}
 
 fn Newsroom.connect_and_handle(edit self, limit: Size) {
-  lines = client.events(client.subscribe("news", @handled.last() else ""))
+  @handle(@connect("news").first_items(limit))
   close("news")
-  for line in lines.first_items(limit) {
+}
+
+fn Newsroom.handle(edit self, lines: [Text]) {
+  for line in lines {
+    if kind(line) == "caught_up" {
+      if @selection is not none { @cursor = field(line, "cursor") }
+      continue
+    }
+
     claim_id = field(line, "claim")
     if kind(line) == "tombstone" {
-      expect @showing.swap_remove(claim_id) == field(line, "withdraws")
+      // A correction that moves a verdict into a selection withdraws one that wasn't sent.
+      withdrawn = field(line, "withdraws")
+      was_sent = @selection is none or @handled.has(withdrawn)
+      expect @showing.swap_remove(claim_id) == if was_sent { some(withdrawn) } else { none }
     } else {
       expect not @showing.has(claim_id)
       @showing[claim_id] = field(line, "id")
     }
 
-    @handled.push(field(line, "id"))
+    @cursor = field(line, "id")
+    @handled.push(@cursor)
   }
 }
 
-test "the server agrees with a plain list of events" (actions: Actions) with scenarios {
+test "the server agrees with a plain list of events" (actions: Actions, selection: Selection)
+    with scenarios {
   scenarios.run(main.main, settings: client.settings, () => {
-    var model = Model {}, newsroom = Newsroom {}
+    var model = Model {}, whole = Newsroom {}, desk = Newsroom { selection }
+
+    // This one has the same selection, but stays connected for as long as it can.
+    var live = Newsroom { selection }
+    live.handle(live.connect("live"))
     client.sign_in("ann", "ann")
     for action in actions {
       match action {
-        :publish(subject) => model.publish(subject.name)
-        :correct(pick) => model.withdraw(pick, is_correction: true)
+        :publish(subject, given) => model.publish(subject.name, given)
+        :correct(pick, given) => model.withdraw(pick, is_correction: true, given: given)
         :retract(pick) => model.withdraw(pick, is_correction: false)
-        :handle_one_event_and_drop => newsroom.connect_and_handle(1)
+        :handle_one_line_and_drop => {
+          whole.connect_and_handle(1)
+          desk.connect_and_handle(1)
+        }
         :restart => {
           power_loss()
           start([])
           client.reconnect("ann")
+          close("live")
+          live.handle(live.connect("live"))
         }
       }
 
       model.compare_with_feed()
+      live.handle(client.receive("live"))
+      expect live.handled == model.selected_ids(selection)
+      expect not model.events.any(event => live.showing.values().has(event.withdraws))
     }
 
-    newsroom.connect_and_handle(model.events.size)
-    expect newsroom.handled == model.ids
+    whole.connect_and_handle(model.events.size)
+    desk.connect_and_handle(model.events.size)
+    expect whole.handled == model.ids and desk.handled == live.handled
   })
 }
