@@ -1,7 +1,10 @@
 # Notes
 
 ## Open questions about the spec
-None.
+- Should a server that's short of memory admit fewer connections, now that each may hold a selection?
+  It allows 256 KB for each, and a stalled subscriber with the largest selection takes about 315 KB.
+  If nearly all are like that, some readers are disconnected, and have to resume. Raising
+  `memory_per_connection` would mend that, but would take room from plain subscribers, so it stays.
 
 ## Rules that must always hold
 1. When I resume from my cursor, I get every later event once, in the order that everyone gets them,
@@ -41,7 +44,7 @@ None.
   a new connection there gets `full` unless it begins with `sign_in`.
 - Subscribers and look-ups take turns at reading, and changes don't wait for them. So while many
   newsrooms catch up, a live event waits for one batch to be read for each of them. Events that a
-  selection passes over count toward its batch. At most 16 reads are under way at once.
+  selection passes over count toward its batch. At most 4 reads are under way at once.
 - A selection's replay covers what was saved when it subscribed, and no `caught_up` comes before its
   end, however long the search takes. After that, 15 seconds of silence bring one even if there are
   events still to be passed over. Its cursor says how far the search has come.

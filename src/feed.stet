@@ -172,12 +172,12 @@ fn lines_of(entries: [Entry], selection: Selection) -> Text {
     .filter(entry => selection.has(entry.event))
     .flat_map(entry => protocol.event_message(entry).line().bytes)
 
-  var lines = ""
+  var lines = List<Text>()
   for entry in entries {
-    if selection.has(entry.event) { lines.add(protocol.event_message(entry).line()) }
+    if selection.has(entry.event) { lines.push(protocol.event_message(entry).line()) }
   }
 
-  lines
+  lines.join("")  // Unlike a Text that has grown, this has no spare room.
 }
 
 fn send_caught_up(edit connection: listener.Connection, reached: EventId?, selection: Selection) {

@@ -55,9 +55,11 @@ pub data Subscribe {
   where (topics is none and claims is none) or (topics?.size else 0) + (claims?.size else 0) > 0,
     "a selection has to name a topic or a claim"
 
-pub fn Subscribe.selection(self) -> Selection {
+pub fn Subscribe.selection(take self) -> Selection {
   if @topics is none and @claims is none { return :everything }
-  :only(Set.of(@topics else []), Set.of(@claims else []))
+  var claims: List<ClaimId> = @claims else []
+  claims.sort()
+  :only(Set.of(@topics else []), claims)
 }
 
 // An unknown field is an error, so that a misspelled one isn't taken as left out.

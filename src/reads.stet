@@ -7,9 +7,9 @@ import server/slots
 import server/store
 import ./history { History, database }
 
-// A read can take half a megabyte, and reads pile up while they wait for the disk. This many fit in
+// A read can take over a megabyte, and reads pile up while they wait for the disk. This many fit in
 // a small server's memory, and one slow read still delays no other.
-const max_open_reads = 16
+const max_open_reads = 4
 
 // Waits for a turn, and then runs `read` on the history as it's saved by then. A shutdown may end
 // the wait early, and the read then just goes ahead.

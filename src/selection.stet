@@ -1,12 +1,23 @@
 // Which events a subscriber follows.
 import ./events { ClaimId, Event, Topic }
 
-pub type Selection = everything | only(topics: Set<Topic>, claims: Set<ClaimId>)
+pub type Selection = everything | only(topics: Set<Topic>, claims: SortedClaims)
+
+// A request's claims are sorted where they are. A copy of 1,000 of them, in a Set, wouldn't fit in
+// a connection's share of memory.
+pub type SortedClaims = List<ClaimId> where it.is_sorted()
 
 pub fn Selection.has(self, event: Event) -> Bool {
   match self {
     :everything => true
     :only(topics, claims) =>
-      claims.has(event.claim_id) or event.topics.any(topic => topics.has(topic))
+      is_among(event.claim_id, claims) or event.topics.any(topic => topics.has(topic))
   }
+}
+
+fn is_among(claim_id: ClaimId, claims: SortedClaims) -> Bool {
+  claim result == claims.has(claim_id)
+
+  at = claims.partition_point(other => other < claim_id)
+  at < claims.size and claims[at] == claim_id
 }

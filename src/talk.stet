@@ -14,6 +14,7 @@ import ./history { database, History, Refusal }
 import ./protocol { Accepted, Code, Message, Problem, SignedIn }
 import ./reads
 import ./seats { Seat, Seats }
+import ./selection { Selection }
 
 pub const options: listener.Options = listener.Options {
   idle_timeout: 5m,
@@ -73,6 +74,7 @@ pub fn handle_connection(
   claim before feed.follow(_, _) { is_admitted(audience) }
 
   var checker: Checker? = none, seat: Seat? = none
+  var cursor: EventId? = none, selection = Selection.everything
   loop {
     connection.mark_idle()  // A shutdown doesn't wait for a connection that is between requests.
 
@@ -95,7 +97,7 @@ pub fn handle_connection(
         if seat is none { return connection.send(protocol.problem(:full).line()) }
       }
 
-      reply = match request {
+      reply = match take request {
         :sign_in(it) => sign_in(edit checker, connection.socket, it.token, tokens)
         :publish(it) => save(checker, (history, stamp) => {
           history.publish(it.claim_id, it.follows, it.verdict, it.topics, stamp)
@@ -106,7 +108,11 @@ pub fn handle_connection(
         :retract(it) =>
           save(checker, (history, stamp) => { history.retract(it.withdraws, it.reason, stamp) })
         :look_up(it) => look_up(it.claim_id)
-        :subscribe(it) => return feed.follow(edit connection, it.cursor, it.selection())
+        :subscribe(it) => {
+          cursor = it.cursor
+          selection = it.selection()
+          break
+        }
       }
 
       (reply.line(), reply.ends_connection())
@@ -115,6 +121,9 @@ pub fn handle_connection(
     connection.send(text)
     if is_last { return }
   }
+
+  // This comes after the loop, so that a subscriber doesn't hold on to its request.
+  feed.follow(edit connection, cursor, selection)
 }
 
 spec fn was_sent(message: Message) -> Bool {

@@ -122,6 +122,7 @@ test "a selection gets the verdicts with its topics or claims, once each" {
     expect replay(health) == "1 4 [4]"
     expect replay(`"topics":["economy","health","health"]`) == "1 2 4 [4]"
     expect replay(`"topics":["housing"],"claims":["moon"]`) == "2 3 [4]"
+    expect replay(`"claims":["rent","tides","clinics","moon","a","rent"]`) == "2 3 4 [4]"
     expect replay(`"topics":null,"claims":["health","Moon"]`) == "[4]"
   })
 }

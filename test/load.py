@@ -136,10 +136,13 @@ def check_largest_requests(cursor):
     ids = []
     for i in range(200):
         sources = ["s"] * (13_000 if i % 10 == 0 else 1)
-        request = padded(publish(f"{i:0256}", sources=sources), MAX_REQUEST_SIZE)
+        topics = [f"{i + n:032}" for n in range(8)] if len(sources) == 1 else None
+        request = {**publish(f"{i:0256}", sources=sources), "topics": topics}
+        request = padded(request, MAX_REQUEST_SIZE)
         ids.append(ann.ask(request)["id"])
         [event] = reader.events(1)
         assert (event["id"], event["verdict"]) == (ids[-1], request["verdict"])
+        assert event.get("topics") == topics
 
     assert [event["id"] for event in stalled[0].events(200)] == ids
     assert ann.ask(padded(publish("large"), MAX_REQUEST_SIZE + 1))["code"] == "too_long"
@@ -350,11 +353,20 @@ def read_until_answered(crowd, client):
         return total
 
 
+def largest_selection(claims):
+    """Selects just these claims, and fills the rest of a request with names that nobody uses."""
+    request = {"type": "subscribe", "topics": [f"{i:032}" for i in range(64)], "claims": claims}
+    count = 1000 - len(claims)
+    size = (MAX_REQUEST_SIZE - len(json.dumps(request))) // count - len(', ""')
+    return {**request, "claims": claims + [f"{i:0{size}}" for i in range(count)]}
+
+
 def ways_to_read(ids):
     """The requests for each way that a stranger can read these events, on claims "0", "1"…"""
     return {
         "subscribe": [{"type": "subscribe"}],
         "resume": [{"type": "subscribe", "cursor": ids[0]}],
+        "select": [largest_selection([f"{i}" for i in range(len(ids))])],
         "look_up": [{"type": "look_up", "claim": f"{i}"} for i in range(len(ids))],
     }
 
@@ -440,7 +452,8 @@ def check_stalled_crowd(shape):
 
     for way, requests in ways_to_read(ids).items():
         with running(data=shape, settings={"STET_MEMORY": "32M"}):  # room for 64 connections
-            crowd = [Client(*requests) for _ in range(60)]
+            # At their largest, a selection and a batch are more than one connection's share.
+            crowd = [Client(*requests) for _ in range(40 if way == "select" else 60)]
 
             # Readers take turns, so by the time that this one is done, the others have stalled.
             assert [event["id"] for event in subscriber().events(len(ids))] == ids, way
