@@ -1,6 +1,6 @@
 // Anyone may read the history, and a short request can ask for all of it. So reads take turns. If
-// they all ran side by side, the listener would find the core overloaded, and keep every new
-// client waiting or turn it away, even a fact-checker.
+// they all ran side by side, they would overload the core, and keep every other client waiting,
+// even a fact-checker.
 import tasks
 import server/marks
 import server/slots
@@ -11,17 +11,41 @@ import ./history { History, database }
 // a small server's memory, and one slow read still delays no other.
 const max_open_reads = 4
 
-// Waits for a turn, and then runs `read` on the history as it's saved by then. A shutdown may end
-// the wait early, and the read then just goes ahead.
+const read_ended = tasks.Notify.new()
+
+// Waits for a turn, and then runs `read` on the history as it's saved by then.
 pub inline fn in_turn<T: Copy + Owned>(read: pure fn(History) -> T allowing marks.Rows) -> T {
-  slots.run_when_free("open reads", () => max_open_reads, forever, () => {
-    wait_for_turn()
-    store.read_state(database.state(), read)
-  }) else store.read_state(database.state(), read)
+  _turn = wait_for_turn()
+  store.read_state(database.state(), read)
 }
 
 // Lets one reader through each time that the other tasks have had a chance to run, and gives
-// addresses equal shares.
-fn wait_for_turn() {
-  _ = slots.run_when_free("reads", () => 1, forever, () => tasks.sleep(0s))
+// addresses equal shares. A shutdown may end the wait early, and the read then just goes ahead.
+fn wait_for_turn() -> Turn {
+  slots.run_when_free("reads", () => 1, forever, () => {
+    _ = tasks.sleep(0s)
+    _ = read_ended.wait_until(() => Turns.has_room())
+    Turns.begin()
+  }) else Turns.begin()
+}
+
+shared port Turns = OpenReads { has_room, begin, end }
+default Turns = OpenReads {}
+
+type OpenReads { ids: Set<Int> = Set(), last_id: Int = 0 }
+
+// It ends when it's dropped, however the read ends.
+unique type Turn { id: Int } cleanup Turns.end(id)
+
+fn OpenReads.has_room(self) -> Bool { @ids.size < max_open_reads }
+
+fn OpenReads.begin(edit self) -> Turn {
+  @last_id += 1
+  @ids.add(@last_id)
+  Turn { id: @last_id }
+}
+
+fn OpenReads.end(edit self, id: Int) {
+  @ids.swap_remove(id)
+  read_ended.wake_all()
 }
