@@ -96,7 +96,7 @@ fn stream(edit connection: listener.Connection, cursor: EventId?, selection: Sel
 
 fn next_heartbeat() -> MonotonicTime { Clock.monotonic() + heartbeat_interval }
 
-fn position_of(cursor: EventId?) -> Int { cursor?.position else 0 }
+fn position_of(cursor: EventId?) -> Size { cursor?.position else 0 }
 
 // Whether the subscriber's cursor was accepted, and it and the batches so far have led to
 // `reached`.
@@ -162,7 +162,11 @@ fn read_batch(cursor: EventId?, selection: Selection) -> Batch {
       and result == Batch { lines, end: entries.last()?.id() else cursor }
   }
 
-  entries = reads.in_turn(history => history.entries_after(position_of(cursor), batch_weight))
+  start = position_of(cursor)
+  entries = reads.in_turn(history => history.entries_after(start, batch_weight))
+  prove last saved_state.Database<History>.state(_) returned saved
+    and saved.come_next(start, entries)
+
   Batch { lines: lines_of(entries, selection), end: entries.last()?.id() else cursor }
 }
 

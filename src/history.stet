@@ -6,6 +6,7 @@ import server/store
 import ./events {
   Body, ClaimId, Entry, Event, EventId, NewVerdict, Position, Stamp, Tombstone, Topic, Topics,
 }
+import ./selection { Selection }
 
 pub type History {
   // The position of the newest event, or 0 if there's none.
@@ -33,6 +34,7 @@ pub History is saved_state.Stored {
         after.has_whole_corrections()
       }
 
+      proved require if before.is_ready_for_selections() { after.tombstones_have_topics() }
       proved require after.adds_no_blank_verdict(before)
     }
   }
@@ -99,6 +101,7 @@ pub fn History.publish(
 ) -> EventId fails Refusal {
   claim if old @is_valid() { @is_valid() }
   claim if old @is_valid() and old @has_whole_corrections() { @has_whole_corrections() }
+  claim if old @is_ready_for_selections() { @tombstones_have_topics() }
 
   // A claim's first verdict is always accepted, and no later one is unless it names the claim's
   // newest event and that's a tombstone.
@@ -121,6 +124,7 @@ pub fn History.publish(
 pub fn History.retract(edit self, id: EventId, reason: Str, stamp: Stamp) -> EventId fails Refusal {
   claim if old @is_valid() { @is_valid() and succeeds == old @stands(id) }
   claim if old @is_valid() and old @has_whole_corrections() { @has_whole_corrections() }
+  claim if old @is_ready_for_selections() { @tombstones_have_topics() }
   claim if fails { identical(self, old self) }
   claim if succeeds { @last == old @last + 1 and @withdraws(@last, id.position) }
   claim if succeeds {
@@ -149,6 +153,7 @@ pub fn History.correct(
   // of one verdict, only the first wins.
   claim if old @is_valid() { @is_valid() and succeeds == old @stands(id) }
   claim if old @is_valid() and old @has_whole_corrections() { @has_whole_corrections() }
+  claim if old @is_ready_for_selections() { @tombstones_have_topics() }
   claim if fails { identical(self, old self) }
   claim if succeeds {
     @last == old @last + 2 and @withdraws(@last - 1, id.position)

@@ -176,4 +176,69 @@ spec fn History.may_come_next(self, event: Event) -> Bool {
 
 pub proof fn new_history_is_valid() {
   claim History {}.is_valid() and History {}.has_whole_corrections()
+  claim History {}.tombstones_have_topics()
+}
+
+// ## Selections
+
+spec fn History.has_topic(self, position: Int, topic: Topic) -> Bool {
+  @events.row(position) is some(event) and event.topics.has(topic)
+}
+
+// Whether the verdict that a tombstone withdraws, or the one that replaces it, has this topic.
+spec fn History.either_side_has(self, tombstone: Tombstone, topic: Topic) -> Bool {
+  @has_topic(tombstone.withdraws.position, topic)
+    or (tombstone.replaced_by is some(id) and @has_topic(id.position, topic))
+}
+
+// This also holds of a history that was saved before there were topics, where no event has any.
+spec fn History.tombstones_have_topics(self) -> Bool {
+  every position: Int {
+    if @events.row(position) is some(event) and event.body is :tombstone(tombstone) {
+      every topic: Topic {
+        event.topics.has(topic) == @either_side_has(tombstone, topic)
+      }
+    }
+  }
+}
+
+pub spec fn History.is_ready_for_selections(self) -> Bool {
+  @is_valid() and @has_whole_corrections() and @tombstones_have_topics()
+}
+
+// A selection only looks at one event, but picks just those that README.md says it does.
+pub proof fn selects_by_claim_or_topic(history: History, selection: Selection, position: Int) {
+  require history.is_ready_for_selections()
+  claim if history.events.row(position) is some(event) {
+    selection.has(event) == match selection {
+      :everything => true
+      :only(topics, claims) => claims.has(event.claim_id) or any topic: Topic {
+        topics.has(topic) and match event.body {
+          :verdict(_, _) => history.has_topic(position, topic)
+          :tombstone(tombstone) => history.either_side_has(tombstone, topic)
+        }
+      }
+    }
+  }
+}
+
+spec fn History.is_sent_to(self, selection: Selection, position: Int) -> Bool {
+  @events.row(position) is some(event) and selection.has(event)
+}
+
+// No selection leaves a withdrawn verdict on display, or has a replacement without its tombstone.
+pub proof fn no_withdrawal_is_missed(
+  history: History,
+  selection: Selection,
+  position: Int,
+  target: Int,
+) {
+  require history.is_ready_for_selections()
+  claim if history.withdraws(position, target) and history.is_sent_to(selection, target) {
+    history.is_sent_to(selection, position)
+  }
+
+  claim if history.is_correction_at(position) and history.is_sent_to(selection, position + 1) {
+    history.is_sent_to(selection, position)
+  }
 }

@@ -56,6 +56,8 @@ pub data Subscribe {
     "a selection has to name a topic or a claim"
 
 pub fn Subscribe.selection(take self) -> Selection {
+  claim (old self).asks_for(result)
+
   if @topics is none and @claims is none { return :everything }
   var claims: List<ClaimId> = @claims else []
   claims.sort()
@@ -150,6 +152,16 @@ pub fn Message.ends_connection(self) -> Bool { self is :error(it) and it.code.en
 // ## Terms for claims
 
 pub spec fn Message.is_error(self, code: Code) -> Bool { self is :error(it) and it.code == code }
+
+// Whether the selection has just the names in the request.
+pub spec fn Subscribe.asks_for(self, selection: Selection) -> Bool {
+  :only(topics, claims) = selection else return @topics is none and @claims is none
+  (@topics is not none or @claims is not none)
+    and (every topic: Topic {
+      topics.has(topic) == (@topics is some(given) and given.has(topic))
+    })
+    and every id: ClaimId { claims.has(id) == (@claims is some(given) and given.has(id)) }
+}
 
 // Whether a client could rebuild just this entry from the message, apart from a tombstone's topics.
 pub spec fn Message.carries(self, entry: Entry) -> Bool {

@@ -51,7 +51,7 @@ pub fn handle_connection(
   claim before look_up(claim_id) { was_requested(:look_up(protocol.LookUp { claim_id })) }
   claim before feed.stream(_, cursor, selection) {
     feed.stream never called and any protocol.parse returned :subscribe(it) {
-      it.cursor == cursor and it.selection() == selection
+      it.cursor == cursor and it.asks_for(selection)
     }
   }
 
