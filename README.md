@@ -1,6 +1,7 @@
 # Claim revision subscription server
 A TCP server that streams fact-check verdicts and their corrections to newsrooms. A subscriber
-resumes from a saved cursor, and a verdict is always withdrawn before it's replaced.
+resumes from a saved cursor, and a verdict is always withdrawn before it's replaced. A newsroom can
+take the whole feed, or follow just some topics and claims.
 
 ## Running it
     stet build
@@ -21,6 +22,7 @@ the feed:
 - Allow the server at least 1,024 open files. With 256, a flood of connections can leave the store
   with none, and changes then stall or get `unavailable`.
 - Stop the server before you copy its folder. A copy made while it's being written may not start.
+- Once a verdict has topics, a build from before topics won't start on that folder.
 
 ### An address for fact-checkers
 With only one address, a crowd can still get a fact-checker's sign-in refused with `full`, since a
@@ -47,15 +49,15 @@ in order. `?` marks a field that may be left out.
 | Request | Fields | Reply |
 |-|-|-|
 | `sign_in` | `token` | `signed_in`, with `name` |
-| `publish` | `claim`, `verdict`, `follows`? | `accepted`, with the verdict's `id` |
-| `correct` | `replaces`, `verdict`, `reason`? | `accepted`, with the replacement's `id` |
+| `publish` | `claim`, `verdict`, `topics`?, `follows`? | `accepted`, with the verdict's `id` |
+| `correct` | `replaces`, `verdict`, `topics`?, `reason`? | `accepted`, with the replacement's `id` |
 | `retract` | `withdraws`, `reason`? | `accepted`, with the tombstone's `id` |
 | `look_up` | `claim` | the claim's latest event |
-| `subscribe` | `cursor`? | every event after the cursor, or from the start, and then live ones |
+| `subscribe` | `cursor`?, `topics`?, `claims`? | every selected event after the cursor, or from the start, and then live ones |
 
 | Event | Fields beside `id`, `claim`, `by` and `at` |
 |-|-|
-| `verdict` | `verdict`, and in a correction `replaces` |
+| `verdict` | `verdict`, `topics` if it has any, and in a correction `replaces` |
 | `tombstone` | `withdraws`, `reason`, and in a correction `replaced_by` |
 
 - A **claim** is named by 1 to 256 visible ASCII characters, which are compared exactly.
@@ -64,6 +66,9 @@ in order. `?` marks a field that may be left out.
 - A statement, rating or source is **blank**, and gets `bad_request`, if every character is
   whitespace, a control character or one that Unicode calls default-ignorable. Any other text is kept
   exactly as it was sent. Verdicts that were saved before this rule are served as they are.
+- A **topic** has 1 to 32 characters, from `a-z`, `0-9` and `-`. A verdict has up to 8 different ones,
+  in the order given. A publish without `topics` has none, even after a retraction. A correction
+  without it keeps the old verdict's, and `[]` means none. `null` is the same as leaving it out.
 - An **id**, such as `7-15f69f91`, is an event's position and a random tag. A verdict is named by
   its event's id, and a **cursor** is the id of the last event that you handled.
 
@@ -89,25 +94,56 @@ which can happen to one that reads less than about 6 KB a second.
 | `unavailable` | storage is full or failing, and nothing was done | |
 | `outcome_unknown` | the change may have been saved, so send it again | |
 | `unknown_cursor` | it isn't from this history, as after a restore from a backup, so drop what you hold and start over | yes |
-| `bad_request`, `too_long` | the line isn't a request, or has an unknown or blank field | yes |
+| `bad_request`, `too_long` | the line isn't a request, or has an unknown, blank or malformed field, or a selection names nothing | yes |
 | `not_signed_in`, `bad_token`, `too_many_tries` | you aren't known as a fact-checker | yes |
 | `full`, `idle`, `shutting_down` | there's no room, a client that isn't subscribed was silent for 5 minutes or too slow over a request, or the server is stopping | yes |
 
+### Following some of the feed
+    {"type":"subscribe","topics":["health"],"claims":["crime-doubled"]}
+
+Up to 64 `topics` and 1,000 `claims` make a **selection**, which has to name something and fit in one
+request. Repeats and unused names are fine. With neither field, or both `null`, you get the whole
+feed. An event is selected if any of these is true:
+- Its claim is in `claims`.
+- It's a verdict that has one of the `topics`.
+- It's a tombstone, and the verdict that it withdraws or the one that replaces it has one of them.
+
+So when a correction moves a verdict out of your topics, you get the tombstone alone: take the verdict
+down, and don't wait for the one in `replaced_by`. When it moves one in, you first get a tombstone for
+a verdict that you never had.
+
+With a selection, `caught_up` has a `cursor`, unless the history is empty. That's the newest event
+that was sent or passed over, so save it as you would an event's id. `caught_up` comes after the
+replay, after live events, and otherwise every 15 seconds, even if a busy feed has left events still
+to be passed over. The replay reads all the history after your cursor, and is silent while it finds
+nothing. Searching 50,000 verdicts takes about 0.3 seconds for each subscriber that's doing so.
+
+**To change your selection,** close your connection and subscribe again. Any event's id is a valid
+cursor, but the server remembers no selection, and a new one only applies after that cursor. So:
+- **To narrow it,** keep your cursor, but first take down every verdict that has neither one of your
+  remaining claims nor one of your remaining topics. You might never hear of its withdrawal.
+- **To widen it,** or to both add and drop names, subscribe with the whole new selection and no
+  cursor, since your old one would skip the earlier verdicts on what you've added. Build a new display
+  from that replay out of sight, as it includes verdicts that were later withdrawn. At the first
+  `caught_up`, put it in place of the old one, and save the new selection and cursor together.
+
 ## What's proved
-**The saved history.** The first five hold after every change, including any that's added later.
+**The saved history.** The first six hold after every change, including any that's added later.
 - An event is never changed or removed, and events are numbered with no gaps.
 - Between any two verdicts on one claim, there's a tombstone for the first.
 - No verdict is withdrawn twice.
 - No change saves half of a correction. Its tombstone and replacement are adjacent, name each other,
   and have the same claim, `by` and `at`.
+- Any selection that has a verdict also has the tombstone that withdraws it, and if that verdict is a
+  replacement, the tombstone before it.
 - A new verdict has a source, and no blank statement, rating or source. Which characters count as
   blank is tested on every one of them. That other text is accepted is only tested.
 - A correction or a retraction passes the history's checks exactly when it names a verdict that no
   tombstone has withdrawn, and then it withdraws that verdict.
 - A publish passes exactly when the claim has no events and there's no `follows`, or when `follows`
   names the claim's newest event and that's a tombstone.
-- A change adds just its own events, with the verdict, reason, name and time that it was given. A
-  refused one adds nothing.
+- A change adds just its own events, with the verdict, topics, reason, name and time that it was
+  given. A correction that's given no topics keeps the old ones. A refused change adds nothing.
 
 **Requests.**
 - Nothing is changed unless that connection has shown a valid token, and `by` names the owner of a
@@ -126,16 +162,22 @@ which can happen to one that reads less than about 6 KB a second.
 **The feed.**
 - Unless the read fails, a cursor is accepted exactly when the history has an event with that id.
   An id's tag is 32 random bits, so one from another history passes about once in 4 billion tries.
-- The events that are handed to a subscriber's connection are the saved ones, from just after its
-  cursor, in order, with none skipped or repeated. Each message has its event's fields.
-- `caught_up` is only sent when the subscriber has been sent all that's saved. That the feed keeps
-  going, and wakes at once for a new event, is only tested.
+- The events that are handed to a subscriber's connection are just the saved ones that its selection
+  has, by the three rules above, from just after its cursor, in order, with none skipped or repeated.
+  Each message has its event's fields.
+- A `caught_up` cursor is the last event that was sent or passed over, or else the subscriber's own.
+- Without a selection, `caught_up` is only sent when the subscriber has been sent all that's saved.
+  With one, it may also come while events are being passed over, but only once the subscriber has been
+  through all that was saved at some time since it subscribed.
+- That the feed keeps going, wakes at once for a new event, and sends `caught_up` on time and no more
+  often, is only tested.
 
 **Where the proofs stop.** They take the libraries' word for what the store's tables hold, which
 tokens are valid, and that bytes which are handed to a connection leave in order. They begin at a
 parsed request, and end at a message, so the JSON is only tested. They're about a history that this
-server built from nothing, since startup doesn't check the rules against the files. They don't say
-that a request never panics or hangs.
+server built from nothing, since startup doesn't check the rules against the files. That a folder
+from before topics reads as one with no topics is only tested. They don't say that a request never
+panics or hangs.
 
 **Checked as it runs:** the limits on a request's size and fields, such as that a verdict has a
 source, and once more that a change leaves the old events alone.
@@ -148,7 +190,9 @@ source, and once more that a change leaves the old events alone.
   in use. Damage to an older event is only found when it's read: a subscriber gets `unavailable`
   there each time, and can't go past it until the folder is restored.
 - After a restore from a copy of the stopped server's folder, the lost events' cursors are refused.
-- A slow or stalled client holds up nobody, and a server that's full of them has memory enough.
+- A slow or stalled client holds up nobody, and a server that's full of them has memory enough,
+  unless nearly all have the largest selections (see NOTES.md).
+- Searches for a rare topic hold up no sign-in, correction or live event.
 - A fact-checker gets in on their own address past a crowd on the public one, and on the public one
   when it's full of subscribers who stay, or busy with hundreds of replays.
 - The time limits, shutdown, and the limit on wrong tokens.
@@ -157,8 +201,9 @@ source, and once more that a change leaves the old events alone.
 
 ## How it's built
 In src/, **history.stet** has the saved tables and the rules for changing them, and
-**history_spec.stet** the terms for their proofs. **events.stet** has the data, and **protocol.stet**
-its JSON. **talk.stet** answers requests, **feed.stet** serves a subscriber, and **access.stet**
-checks tokens. **seats.stet** keeps room for fact-checkers, and **reads.stet** makes readers take
-turns. **main.stet** opens the addresses. The tests there run the real main on a simulated network
-and disk, and test/load.py runs the built server.
+**history_spec.stet** the terms for their proofs. **events.stet** has the data, and
+**protocol.stet** its JSON. **selection.stet** says which events a subscriber follows. **talk.stet**
+answers requests, **feed.stet** serves a subscriber, and **access.stet** checks tokens.
+**seats.stet** keeps room for fact-checkers, and **reads.stet** makes readers take turns.
+**main.stet** opens the addresses. The tests there run the real main on a simulated network and
+disk, and test/load.py runs the built server.
