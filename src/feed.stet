@@ -96,7 +96,12 @@ fn stream(edit connection: listener.Connection, cursor: EventId?, selection: Sel
 
 fn next_heartbeat() -> MonotonicTime { Clock.monotonic() + heartbeat_interval }
 
-fn position_of(cursor: EventId?) -> Size { cursor?.position else 0 }
+fn position_of(cursor: EventId?) -> Size {
+  // The feed's claims call this too, so they wouldn't notice if it were wrong.
+  claim if cursor is some(id) { result == id.position } else { result == 0 }
+
+  cursor?.position else 0
+}
 
 // Whether the subscriber's cursor was accepted, and it and the batches so far have led to
 // `reached`.
