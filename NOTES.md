@@ -10,6 +10,7 @@
 1. When I resume from my cursor, I get every later event once, in the order that everyone gets them,
    even after a restart. If the server can't do that, it refuses my cursor. With a selection, I get
    just the selected ones, live or replayed, and resuming from a `caught_up` cursor skips none.
+   With `skip_withdrawn`, my replay leaves some of those out, as rules 10 to 12 say.
 2. I'm told that a verdict is withdrawn before I'm given another on the same claim, wherever my
    connection drops.
 3. My correction or retraction is accepted only if the verdict that I named is still current, so
@@ -25,6 +26,12 @@
    its correction changes the topics. A replacement still comes after its tombstone.
 9. Somebody else's search of a long history for a rare topic holds up neither my corrections nor my
    live events.
+10. With `skip_withdrawn`, I'm never sent a verdict that was withdrawn before I subscribed.
+11. With it, I still get every verdict after my cursor that I follow and that stands, once. A
+    replacement has its tombstone just before it, and nothing that's saved after I subscribed is
+    left out.
+12. Rules 2 and 8 hold with it too. So a tombstone is only left out along with its verdict, and
+    never if that verdict is at or before my cursor, since I may be showing it.
 
 ## Other rules that a user would notice
 - Newsrooms don't sign in. So strangers can take all the room that there is for subscribers, and a
@@ -48,6 +55,8 @@
 - A selection's replay covers what was saved when it subscribed, and no `caught_up` comes before its
   end, however long the search takes. After that, 15 seconds of silence bring one even if there are
   events still to be passed over. Its cursor says how far the search has come.
+- With `skip_withdrawn`, `caught_up` is timed in that way too, and what's left out counts as passed
+  over. What may be left out is settled when the request is read, before any wait for a turn.
 - A request has 30 seconds to arrive once it has begun, and a shutdown waits 4 seconds at most.
 - A connection that signs in again acts as the later fact-checker, or is closed for a wrong token.
 - After 30 wrong tokens, a client with a public IP address gets `too_many_tries`, and one more try
