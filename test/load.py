@@ -13,7 +13,9 @@ import subprocess
 import threading
 import time
 from concurrent.futures import ThreadPoolExecutor
+from pathlib import Path
 
+FIXTURES = Path(__file__).parent / "fixtures"
 PORT = int(os.environ["PORT"])
 CHECKERS_PORT = PORT + 2
 TOKEN = "0123456789abcdef0123456789abcdef"
@@ -167,7 +169,7 @@ def check_data_is_exclusive():
 
 
 def unpack_fixture(name):
-    shutil.unpack_archive(os.path.join(os.path.dirname(__file__), f"fixtures/{name}.tar.gz"))
+    shutil.unpack_archive(FIXTURES / f"{name}.tar.gz")
 
 
 def check_old_blank_verdicts():
@@ -210,6 +212,15 @@ def check_folder_from_before_topics():
         correction = {"type": "correct", "replaces": "1-69953c3e", "verdict": verdict()}
         assert editor().ask({**correction, "topics": ["health"]})["type"] == "accepted"
         assert subscriber(topics=["health"]).events(2) == subscriber("1-69953c3e").events(2)
+
+
+def check_folder_from_before_skipping():
+    """The build of commit 2530162 wrote this folder, less its two `room` files, and the replay
+    beside it. It published two claims, corrected the first and retracted the second."""
+    unpack_fixture("before-skipping")
+    replay = (FIXTURES / "before-skipping.replay").read_bytes()
+    with running(data="before-skipping"):
+        assert subscriber().lines.read(len(replay)) == replay
 
 
 def limit_open_files(count=MAX_OPEN_FILES):
@@ -493,6 +504,7 @@ def main():
     assert exit_code(launch(checkers="ann:")) == 2
     check_old_blank_verdicts()
     check_folder_from_before_topics()
+    check_folder_from_before_skipping()
     check_held_port()
     check_separate_rooms()
     for kind in OPENINGS:
