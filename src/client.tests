@@ -149,3 +149,29 @@ pub fn accept(connection: Str, request: Str) -> Text {
   expect kind(reply) == "accepted"
   field(reply, "id")
 }
+
+pub fn whole_feed() -> List<Text> { events(send_all([subscription("")])) }
+
+// Position 0 has the empty cursor, which stands for the start.
+pub fn ids_by_position() -> List<Text> { List<Text>.filled(1, "") + ids(whole_feed()) }
+
+// Subscribes on a connection that stays open, and returns the lines that arrive.
+pub fn follow(connection: Str, selection: Str, cursor: Str = "") -> List<Text> {
+  exchange(connection, "{selecting(selection, cursor)}\n", 1s)
+}
+
+// Writes an event as its position, and `caught_up` as its cursor's in brackets, as in "1 4 [4]".
+// Each has to read just as it should, and any other line is written as its kind.
+pub fn outline(lines: [Text]) -> Text {
+  var names = Map<Text, Text>()
+  for i, event in whole_feed() {
+    names[event] = "{i + 1}"
+    names[`{"type":"caught_up","cursor":"ID"}`.replace("ID", field(event, "id"))] = "[{i + 1}]"
+  }
+
+  lines.map(line => copy (names.get(line) else kind(line))).join(" ")
+}
+
+pub fn replay(selection: Str, cursor: Str = "") -> Text {
+  outline(send_all([selecting(selection, cursor)]))
+}

@@ -2,8 +2,8 @@
 import json
 import server/scenarios { wait, write_bytes }
 import ./client {
-  accept, ask, correct, field, ids, kind, look_up, publish, receive, republish, retract, selecting,
-  subscribe, topics_of, with_topics,
+  accept, ask, correct, field, follow, ids, ids_by_position, kind, look_up, outline, publish,
+  receive, replay, republish, retract, selecting, subscribe, topics_of, whole_feed, with_topics,
 }
 import ./main
 
@@ -39,11 +39,6 @@ fn clear_clinics_and_republish_flu(id: [Text]) -> List<Text> {
   _ = accept("ann", republish("flu", id[9], "true"))
   ids_by_position()
 }
-
-fn whole_feed() -> List<Text> { client.events(client.send_all([client.subscription("")])) }
-
-// Position 0 has the empty cursor, which stands for the start.
-fn ids_by_position() -> List<Text> { List<Text>.filled(1, "") + ids(whole_feed()) }
 
 // ## Giving topics
 
@@ -94,27 +89,6 @@ test "a change with bad topics is refused, and adds no event" {
 
 const health = `"topics":["health"]`
 const science = `"topics":["science"]`
-
-// Subscribes on a connection that stays open, and returns the lines that arrive.
-fn follow(connection: Str, selection: Str, cursor: Str = "") -> List<Text> {
-  client.exchange(connection, "{selecting(selection, cursor)}\n", 1s)
-}
-
-// Writes an event as its position, and `caught_up` as its cursor's in brackets, as in "1 4 [4]".
-// Each has to read just as it should, and any other line is written as its kind.
-fn outline(lines: [Text]) -> Text {
-  var names = Map<Text, Text>()
-  for i, event in whole_feed() {
-    names[event] = "{i + 1}"
-    names[`{"type":"caught_up","cursor":"ID"}`.replace("ID", field(event, "id"))] = "[{i + 1}]"
-  }
-
-  lines.map(line => copy (names.get(line) else kind(line))).join(" ")
-}
-
-fn replay(selection: Str, cursor: Str = "") -> Text {
-  outline(client.send_all([selecting(selection, cursor)]))
-}
 
 test "a selection gets the verdicts with its topics or claims, once each" {
   with_server(() => {
