@@ -91,6 +91,11 @@ pub data Tombstone { withdraws: EventId, reason: Text, replaced_by: EventId? }
 // that an event alone says who it's for. Only a verdict's are shown to clients.
 pub data Event { claim_id: ClaimId, stamp: Stamp, body: Body, topics: List<Topic> = [] }
 
+// If this is the first half of a correction, returns the id of the second.
+pub fn Event.replacement(self) -> EventId? {
+  if @body is :tombstone(tombstone) { tombstone.replaced_by } else { none }
+}
+
 // Roughly how many bytes the event takes, in memory or on the wire.
 pub fn Event.weight(self) -> Int {
   body_weight = match @body {

@@ -8,18 +8,27 @@ import ./events { Entry, EventId }
 import ./history { History, database }
 import ./protocol { CaughtUp, Message, Problem }
 import ./reads
-import ./selection { Selection }
+import ./selection { Filter, Replay, Selection }
 
-// A subscriber that stops reading holds this much in memory, and one more event. Events that are
+// A subscriber that stops reading holds this much in memory, and one more change. Events that are
 // passed over count too, so that a search for a rare topic takes turns like any other read.
 const batch_weight = 32 << 10
 
 // `caught_up` is repeated this often, so that a subscriber can tell a quiet feed from a dead one.
 const heartbeat_interval = 15s
 
-pub fn follow(edit connection: listener.Connection, cursor: EventId?, selection: Selection) {
+pub fn follow(
+  edit connection: listener.Connection,
+  cursor: EventId?,
+  take selection: Selection,
+  skips_withdrawn: Bool,
+) {
+  // This comes before any wait, since nothing that's saved from now on may be left out.
+  replay = Replay { after: position_of(cursor), through: database.state().last }
+  filter = Filter { selection, skips_withdrawn_in: if skips_withdrawn { replay } else { none } }
+
   connection.flush()  // A reply to an earlier request mustn't wait for a long search.
-  farewell = stream(edit connection, cursor, selection) catch error.Error(failure) {
+  farewell = stream(edit connection, cursor, filter) catch error.Error(failure) {
     Log.line("can't read the history: {failure}")
     protocol.problem(:unavailable)
   }
@@ -28,27 +37,27 @@ pub fn follow(edit connection: listener.Connection, cursor: EventId?, selection:
 }
 
 // If the server ends the subscription, this returns the message that says why.
-fn stream(edit connection: listener.Connection, cursor: EventId?, selection: Selection) -> Message {
+fn stream(edit connection: listener.Connection, cursor: EventId?, filter: Filter) -> Message {
   // Each batch starts where the one before it ended, and the first starts at the cursor.
-  claim before send_batch(_, reached, selected) {
-    has_reached(cursor, reached) and identical(selected, selection)
+  claim before send_batch(_, reached, used) {
+    has_reached(cursor, reached) and identical(used, filter)
   }
 
   // `caught_up` says just how far the batches have come, and that's past the end of the replay.
-  claim before send_caught_up(_, reached, selected) {
+  claim before send_caught_up(_, reached, used) {
     has_reached(cursor, reached)
-      and identical(selected, selection)
+      and identical(used, filter)
       and any saved_state.Database<History>.state(_) returned saved {
         saved.last <= position_of(reached)
       }
   }
 
-  // It's only sent to a subscriber that has been through all that's saved, or whose selection is
+  // It's only sent to a subscriber that has been through all that's saved, or whose filter is
   // passing over events.
   claim before send_caught_up(_, reached, _) {
     (last saved_state.Database<History>.state(_) returned saved
         and saved.last <= position_of(reached))
-      or (selection is :only(_, _) and last send_batch returned batch and batch.lines.is_empty())
+      or (not filter.is_whole_feed() and last send_batch returned batch and batch.lines.is_empty())
   }
 
   // Nothing else is sent, apart from the error at the end.
@@ -70,9 +79,9 @@ fn stream(edit connection: listener.Connection, cursor: EventId?, selection: Sel
       invariant has_reached(cursor, reached)
 
       if listener.is_draining() { return protocol.problem(:shutting_down) }
-      batch = send_batch(edit connection, reached, selection)
+      batch = send_batch(edit connection, reached, filter)
       reached = batch.end
-      if selection is :everything or not batch.lines.is_empty() {
+      if filter.is_whole_feed() or not batch.lines.is_empty() {
         owes_caught_up = true
         heartbeat_due = next_heartbeat()
       } else if position_of(reached) >= replay_end and Clock.monotonic() >= heartbeat_due {
@@ -81,7 +90,7 @@ fn stream(edit connection: listener.Connection, cursor: EventId?, selection: Sel
     }
 
     if owes_caught_up or Clock.monotonic() >= heartbeat_due {
-      send_caught_up(edit connection, reached, selection)
+      send_caught_up(edit connection, reached, filter)
       owes_caught_up = false
       heartbeat_due = next_heartbeat()
     }
@@ -96,7 +105,7 @@ fn stream(edit connection: listener.Connection, cursor: EventId?, selection: Sel
 
 fn next_heartbeat() -> MonotonicTime { Clock.monotonic() + heartbeat_interval }
 
-fn position_of(cursor: EventId?) -> Size {
+fn position_of(cursor: EventId?) -> Int {
   // The feed's claims call this too, so they wouldn't notice if it were wrong.
   claim if cursor is some(id) { result == id.position } else { result == 0 }
 
@@ -128,74 +137,77 @@ fn is_known(cursor: EventId?) -> Bool {
   reads.in_turn(history => history.find(id) is not none)
 }
 
-// Goes through the next events after `cursor`, and sends those that are selected.
-fn send_batch(
-  edit connection: listener.Connection,
-  cursor: EventId?,
-  selection: Selection,
-) -> Batch {
+// Goes through the next events after `cursor`, and sends those that pass the filter.
+fn send_batch(edit connection: listener.Connection, cursor: EventId?, filter: Filter) -> Batch {
   // The connection is given that batch's lines, once, and a failure isn't hidden.
   claim before listener.Connection.send(_, bytes) {
-    last read_batch(cursor, selection) returned batch and bytes == batch.lines.bytes
+    last read_batch(cursor, filter) returned batch and bytes == batch.lines.bytes
   }
 
   claim listener.Connection.send.calls.size <= 1
   claim if succeeds {
     listener.Connection.send returned _
-      and last read_batch(cursor, selection) returned batch
+      and last read_batch(cursor, filter) returned batch
       and result == batch
   }
 
   claim read_batch.calls.size == 1
   claim never uses network.io except [listener.Connection.send]
 
-  batch = read_batch(cursor, selection)
+  batch = read_batch(cursor, filter)
   connection.send(batch.lines)
   connection.mark_idle()
   batch
 }
 
 // A batch may wait a long time for its subscriber, so it has just the text of its events. An event
-// itself can take ten times as much memory. `end` is the last one that was read, selected or not.
+// itself can take ten times as much memory. `end` is the last one that was read, sent or not.
 data Batch { lines: Text, end: EventId? }
 
-fn read_batch(cursor: EventId?, selection: Selection) -> Batch {
+fn read_batch(cursor: EventId?, filter: Filter) -> Batch {
   claim if succeeds {
     last saved_state.Database<History>.state(_) returned saved
-      and last lines_of(entries, selection) returned lines
+      and last lines_of(entries, picked) returned lines
       and saved.come_next(position_of(cursor), entries)
+      and saved.picks_just(entries, filter, picked)
       and result == Batch { lines, end: entries.last()?.id() else cursor }
   }
 
   start = position_of(cursor)
-  entries = reads.in_turn(history => history.entries_after(start, batch_weight))
+  (entries, picked) = reads.in_turn(history => {
+    next = history.entries_after(start, batch_weight)
+    positions = history.pick(next, filter)
+    (next, positions)
+  })
+
   prove last saved_state.Database<History>.state(_) returned saved
     and saved.come_next(start, entries)
 
-  Batch { lines: lines_of(entries, selection), end: entries.last()?.id() else cursor }
+  Batch { lines: lines_of(entries, picked), end: entries.last()?.id() else cursor }
 }
 
-fn lines_of(entries: [Entry], selection: Selection) -> Text {
-  // There's one line for each selected entry, in order, and no other.
+fn lines_of(entries: [Entry], picked: Set<Int>) -> Text {
+  // There's one line for each picked entry, in order, and no other.
   claim result.bytes == entries
-    .filter(entry => selection.has(entry.event))
+    .filter(entry => picked.has(entry.position))
     .flat_map(entry => protocol.event_message(entry).line().bytes)
 
   var lines = List<Text>()
   for entry in entries {
-    if selection.has(entry.event) { lines.push(protocol.event_message(entry).line()) }
+    if picked.has(entry.position) { lines.push(protocol.event_message(entry).line()) }
   }
 
   lines.join("")  // Unlike a Text that has grown, this has no spare room.
 }
 
-fn send_caught_up(edit connection: listener.Connection, reached: EventId?, selection: Selection) {
+fn send_caught_up(edit connection: listener.Connection, reached: EventId?, filter: Filter) {
   claim before listener.Connection.send(_, bytes) {
-    shown = if selection is :only(_, _) { reached } else { none }
+    has_cursor = filter.selection is :only(_, _) or filter.skips_withdrawn_in is not none
+    shown = if has_cursor { reached } else { none }
     bytes == Message.caught_up(CaughtUp { cursor: shown }).line().bytes
   }
 
-  cursor = if selection is :everything { none } else { reached }
+  cursor = if filter.is_whole_feed() { none } else { reached }
   connection.send(Message.caught_up(CaughtUp { cursor }).line())
   connection.mark_idle()
 }

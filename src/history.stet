@@ -6,7 +6,7 @@ import server/store
 import ./events {
   Body, ClaimId, Entry, Event, EventId, NewVerdict, Position, Stamp, Tombstone, Topic, Topics,
 }
-import ./selection { Selection }
+import ./selection { Filter, Selection }
 
 pub type History {
   // The position of the newest event, or 0 if there's none.
@@ -69,7 +69,9 @@ pub fn History.latest_on(self, claim_id: ClaimId) -> Entry? {
   Entry { position, event: @events.get(position) else panic("the history has no gaps") }
 }
 
-// Returns the next events after a position, stopping once they weigh `budget` or more.
+// Returns the next events after a position, stopping at the end of a change once they weigh
+// `budget` or more. If a correction's halves were read apart, its replacement could be withdrawn in
+// between, and then be left out though its tombstone had been sent.
 pub fn History.entries_after(self, position: Size, budget: Int) -> List<Entry> {
   claim @come_next(position, result)
 
@@ -77,11 +79,40 @@ pub fn History.entries_after(self, position: Size, budget: Int) -> List<Entry> {
   for next in position + 1..@last + 1 {
     event = @events.get(next) else panic("the history has no gaps")
     weight += event.weight()
+    ends_change = event.replacement() is none
     entries.push(Entry { position: next, event })
-    if weight >= budget { break }
+    if weight >= budget and ends_change { break }
   }
 
   entries
+}
+
+// Returns the positions of those entries that a subscriber is to be sent.
+pub fn History.pick(self, entries: [Entry], filter: Filter) -> Set<Int> {
+  claim @picks_just(entries, filter, result)
+
+  var picked = Set<Int>()
+  for entry in entries {
+    if @should_send(entry, filter) { picked.add(entry.position) }
+  }
+
+  picked
+}
+
+fn History.should_send(self, entry: Entry, filter: Filter) -> Bool {
+  Entry { position, event } = entry
+  if not filter.selection.has(event) { return false }
+  replay = filter.skips_withdrawn_in else return true
+  if position > replay.through { return true }
+  :tombstone(tombstone) = event.body else return @latest.get(event.claim_id) == position
+
+  // The subscriber may be showing a verdict that came before this replay.
+  if tombstone.withdraws.position <= replay.after { return true }
+
+  // Its verdict was left out, so it's only sent as the note on a replacement that's sent.
+  next = (tombstone.replaced_by else return false).position
+  @latest.get(event.claim_id) == next
+    and filter.selection.has(@events.get(next) else panic("a correction is saved whole"))
 }
 
 // ## Writing

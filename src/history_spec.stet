@@ -242,3 +242,37 @@ pub proof fn no_withdrawal_is_missed(
     history.is_sent_to(selection, position)
   }
 }
+
+// ## Skipping withdrawn verdicts
+
+spec fn History.is_withdrawn(self, target: Int) -> Bool {
+  any position: Int { @withdraws(position, target) }
+}
+
+// Whether `skip_withdrawn` spares a subscriber the event at this position.
+spec fn History.is_left_out(self, filter: Filter, position: Int) -> Bool {
+  filter.skips_withdrawn_in is some(replay)
+    and position <= replay.through
+    and @events.row(position) is some(event)
+    and match event.body {
+      :verdict(_, _) => @is_withdrawn(position)
+      :tombstone(tombstone) => tombstone.withdraws.position > replay.after
+        and not (tombstone.replaced_by is some(id)
+          and @is_sent_to(filter.selection, id.position)
+          and not @is_withdrawn(id.position))
+    }
+}
+
+spec fn History.passes(self, filter: Filter, position: Int) -> Bool {
+  @is_sent_to(filter.selection, position) and not @is_left_out(filter, position)
+}
+
+// Whether, of these saved entries, `picked` has the positions of just those that pass the filter.
+pub spec fn History.picks_just(self, entries: [Entry], filter: Filter, picked: Set<Int>) -> Bool {
+  are_saved = every entry in entries { @events.row(entry.position) == entry.event }
+  if @is_valid() and @has_whole_corrections() and are_saved {
+    every entry in entries {
+      picked.has(entry.position) == @passes(filter, entry.position)
+    }
+  }
+}

@@ -51,6 +51,7 @@ pub data Subscribe {
   cursor: EventId? = none,
   topics: FollowedTopics? = none,
   claims: FollowedClaims? = none,
+  skip_withdrawn: Bool? = none,
 }
   where (topics is none and claims is none) or (topics?.size else 0) + (claims?.size else 0) > 0,
     "a selection has to name a topic or a claim"

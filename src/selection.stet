@@ -1,4 +1,4 @@
-// Which events a subscriber follows.
+// Which events a subscriber asks for.
 import ./events { ClaimId, Event, Topic }
 
 pub type Selection = everything | only(topics: Set<Topic>, claims: SortedClaims)
@@ -20,4 +20,14 @@ fn is_among(claim_id: ClaimId, claims: SortedClaims) -> Bool {
 
   at = claims.partition_point(other => other < claim_id)
   at < claims.size and claims[at] == claim_id
+}
+
+// With `skip_withdrawn`, a subscriber is spared the withdrawn verdicts in its replay.
+pub data Filter { selection: Selection, skips_withdrawn_in: Replay? }
+
+// The positions of a subscriber's cursor, and of the newest event when it subscribed.
+pub data Replay { after: Int, through: Int }
+
+pub fn Filter.is_whole_feed(self) -> Bool {
+  @selection is :everything and @skips_withdrawn_in is none
 }

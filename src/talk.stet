@@ -49,9 +49,11 @@ pub fn handle_connection(
   }
 
   claim before look_up(claim_id) { was_requested(:look_up(protocol.LookUp { claim_id })) }
-  claim before feed.stream(_, cursor, selection) {
+  claim before feed.stream(_, cursor, filter) {
     feed.stream never called and any protocol.parse returned :subscribe(it) {
-      it.cursor == cursor and it.asks_for(selection)
+      it.cursor == cursor
+        and it.asks_for(filter.selection)
+        and (it.skip_withdrawn is some(true)) == (filter.skips_withdrawn_in is not none)
     }
   }
 
@@ -74,7 +76,7 @@ pub fn handle_connection(
   claim before feed.follow(_, _) { is_admitted(audience) }
 
   var checker: Checker? = none, seat: Seat? = none
-  var cursor: EventId? = none, selection = Selection.everything
+  var cursor: EventId? = none, selection = Selection.everything, skips_withdrawn = false
   loop {
     connection.mark_idle()  // A shutdown doesn't wait for a connection that is between requests.
 
@@ -110,6 +112,7 @@ pub fn handle_connection(
         :look_up(it) => look_up(it.claim_id)
         :subscribe(it) => {
           cursor = it.cursor
+          skips_withdrawn = it.skip_withdrawn else false
           selection = it.selection()
           break
         }
@@ -123,7 +126,7 @@ pub fn handle_connection(
   }
 
   // This comes after the loop, so that a subscriber doesn't hold on to its request.
-  feed.follow(edit connection, cursor, selection)
+  feed.follow(edit connection, cursor, selection, skips_withdrawn)
 }
 
 spec fn was_sent(message: Message) -> Bool {

@@ -92,8 +92,8 @@ def editor(port=PORT):
     return client
 
 
-def subscriber(cursor=None, **selection):
-    return Client({"type": "subscribe", "cursor": cursor, **selection})
+def subscriber(cursor=None, **fields):
+    return Client({"type": "subscribe", "cursor": cursor, **fields})
 
 
 def position(id):
@@ -221,6 +221,9 @@ def check_folder_from_before_skipping():
     replay = (FIXTURES / "before-skipping.replay").read_bytes()
     with running(data="before-skipping"):
         assert subscriber().lines.read(len(replay)) == replay
+        client = subscriber(skip_withdrawn=True)
+        assert [client.lines.readline() for _ in range(2)] == replay.splitlines(True)[2:4]
+        assert client.receive() == {"type": "caught_up", "cursor": "5-f5e0598e"}
 
 
 def limit_open_files(count=MAX_OPEN_FILES):

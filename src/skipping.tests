@@ -1,0 +1,136 @@
+// Scenes in which a newsroom catches up without the verdicts that have been withdrawn.
+import server/scenarios
+import ./client {
+  accept, correct, field, follow, ids_by_position, outline, publish, receive, replay, republish,
+  retract, selecting, with_topics,
+}
+import ./main
+
+with scenarios
+
+const skip = `"skip_withdrawn":true`
+const health = `"skip_withdrawn":true,"topics":["health"]`
+const science = `"skip_withdrawn":true,"topics":["science"]`
+
+fn with_server(scene: fn()) {
+  scenarios.run(main.main, settings: client.both_addresses, () => {
+    client.sign_in("ann", "ann")
+    scene()
+  })
+}
+
+// The next three build one history in stages. Each returns all its ids so far, by position.
+// This one publishes 1 to 4, retracts 3 (5), corrects 1 (6, 7) and corrects 7 (8, 9).
+fn correct_flu_twice() -> List<Text> {
+  flu = accept("ann", with_topics(publish("flu", "false"), `["health"]`))
+  _ = accept("ann", with_topics(publish("rent", "false"), `["housing"]`))
+  moon = accept("ann", publish("moon", "false"))
+  _ = accept("ann", with_topics(publish("clinics", "false"), `["health"]`))
+  _ = accept("ann", retract(moon))
+  second = accept("ann", correct(flu, "unproven").replace("new figures", "a typo"))
+  _ = accept("ann", correct(second, "true"))
+  ids_by_position()
+}
+
+// Adds events 10 and 11.
+fn move_clinics(id: [Text]) -> List<Text> {
+  _ = accept("ann", with_topics(correct(id[4], "true"), `["science"]`))
+  ids_by_position()
+}
+
+// Adds events 12 to 16.
+fn retract_tides_and_bees() -> List<Text> {
+  tombstone = accept("ann", retract(accept("ann", publish("tides", "false"))))
+  _ = accept("ann", republish("tides", tombstone, "true"))
+  _ = accept("ann", retract(accept("ann", publish("bees", "false"))))
+  ids_by_position()
+}
+
+fn save_all_sixteen() -> List<Text> {
+  _ = move_clinics(correct_flu_twice())
+  retract_tides_and_bees()
+}
+
+test "a replay has the verdicts that stand, and the tombstone before each replacement" {
+  with_server(() => {
+    id = correct_flu_twice()
+    lines = follow("news", skip)
+    expect outline(lines) == "2 4 8 9 [9]"
+    expect field(lines[2], "withdraws") == id[7] and field(lines[2], "reason") == "new figures"
+  })
+}
+
+test "with the switch off, a subscriber gets the whole feed and no cursor" {
+  with_server(() => {
+    _ = correct_flu_twice()
+    lines = client.send_all([
+      each(
+        client.subscription(""),
+        selecting(`"skip_withdrawn":false`),
+        selecting(`"skip_withdrawn":null`),
+      ),
+    ])
+
+    expect outline(lines) == "1 2 3 4 5 6 7 8 9 caught_up" and lines[9] == `{"type":"caught_up"}`
+  })
+}
+
+test "a tombstone is left out if its verdict is, and its replacement isn't selected" {
+  with_server(() => {
+    _ = move_clinics(correct_flu_twice())
+    expect replay(health) == "8 9 [11]"
+    expect replay(science) == "10 11 [11]"
+    expect replay(`"skip_withdrawn":true,"claims":["moon"]`) == "[11]"
+  })
+}
+
+test "the switch works from a cursor, after a restart, and on the fact-checkers' address" {
+  with_server(() => {
+    id = save_all_sixteen()
+    scenarios.kill()
+    scenarios.start([])
+    expect replay(skip, id[11]) == "14 [16]"
+    expect replay(skip) == "2 8 9 10 11 14 [16]"
+    for made_up in ["11-00000000", "9223372036854775807-00000000"] {
+      expect replay(skip, made_up) == "unknown_cursor"
+    }
+
+    scenarios.connect_to("bo", client.checkers_port)
+    client.sign_in("bo", "bo")
+    expect outline(follow("bo", skip)) == "2 8 9 10 11 14 [16]"
+  })
+}
+
+test "a subscriber is told of the withdrawal of each verdict up to its cursor" {
+  with_server(() => {
+    id = save_all_sixteen()
+    expect replay(skip, id[2]) == "6 8 9 10 11 14 [16]"
+    expect replay(skip, id[3]) == "5 6 8 9 10 11 14 [16]"
+    expect replay(skip, id[6]) == "8 9 10 11 14 [16]"
+    expect replay(skip, id[8]) == "9 10 11 14 [16]"
+    expect replay(skip, id[12]) == "13 14 [16]"
+    expect replay(health, id[4]) == "6 8 9 10 [16]"
+  })
+}
+
+test "a verdict that's published and retracted after the subscription began is sent" {
+  with_server(() => {
+    id = save_all_sixteen()
+    expect outline(follow("news", skip, id[11])) == "14 [16]"
+    _ = accept("ann", retract(accept("ann", publish("owls", "false"))))
+    expect outline(receive("news")) == "17 [17] 18 [18]"
+    expect outline(client.exchange("news", "", 16s)) == "[18]"
+  })
+}
+
+test "with the switch on, caught_up has no cursor while the history is empty" {
+  with_server(() => { expect follow("news", skip) == [`{"type":"caught_up"}`] })
+}
+
+test "the switch has to be true, false or null, and doesn't excuse an empty selection" {
+  with_server(() => {
+    for value in [`"yes"`, `"true"`, "1", "0", "[]", `true,"topics":[]`] {
+      expect replay("\"skip_withdrawn\":{value}") == "bad_request"
+    }
+  })
+}
