@@ -535,7 +535,7 @@ test "a shutdown ends a replay between events, and the subscriber can resume" {
   })
 }
 
-// ## A selection that falls behind
+// ## A subscriber that waits for its turns
 
 // Like main, but a reader only gets a turn each second, as it might in a large crowd.
 fn main_with_slow_turns() -> u8 {
@@ -591,6 +591,46 @@ test "no heartbeat comes before the end of a long replay" {
     _ = accept("ann", publish("tides", "true"))
     expect follow_tides("news") == []
     expect client.kinds(client.exchange("news", "", 30s)) == ["verdict", "caught_up"]
+  })
+}
+
+const skip = `"skip_withdrawn":true`
+
+test "a replay that leaves everything out is silent until its end" {
+  scenarios.run(main_with_slow_turns, settings: client.settings, () => {
+    client.sign_in("ann", "ann")
+    for i in 0..20 {
+      _ = accept("ann", retract(accept("ann", publish("large-{i}", "x".repeat(33_000)))))
+    }
+
+    last = accept("ann", retract(accept("ann", publish("tides", "true"))))
+    expect client.follow("news", skip) == []
+    lines = client.exchange("news", "", 30s)
+    expect kinds(lines) == ["caught_up"] and field(lines[0], "cursor") == last
+  })
+}
+
+test "nothing is left out that's saved while a subscriber waits for its first turn" {
+  scenarios.run(main_with_slow_turns, settings: client.settings, () => {
+    client.sign_in("ann", "ann")
+    cursor = accept("ann", publish("tides", "true"))
+    expect client.exchange("news", "{client.selecting(skip, cursor)}\n", 1ms) == []
+    owls = accept("ann", publish("owls", "false"))
+    tombstone = accept("ann", retract(owls))
+    expect ids(client.exchange("news", "", 5s)) == [owls, tombstone]
+  })
+}
+
+test "a tombstone that fills a batch is sent or left out together with its replacement" {
+  scenarios.run(main_with_slow_turns, settings: client.settings, () => {
+    client.sign_in("ann", "ann")
+    first = accept("ann", publish("tides", "false"))
+    second = accept("ann", correct(first, "true").replace("new figures", "x".repeat(33_000)))
+    lines = client.exchange("news", "{client.selecting(skip)}\n", 5s)
+    tombstone = accept("ann", retract(second))
+    wait(5s)
+    expect ids(lines + receive("news"))[1..] == [second, tombstone]
+    expect field(lines[0], "withdraws") == first
   })
 }
 

@@ -1,4 +1,5 @@
 // Scenes in which a newsroom catches up without the verdicts that have been withdrawn.
+import tasks
 import server/scenarios
 import ./client {
   accept, correct, field, follow, ids_by_position, outline, publish, receive, replay, republish,
@@ -132,5 +133,51 @@ test "the switch has to be true, false or null, and doesn't excuse an empty sele
     for value in [`"yes"`, `"true"`, "1", "0", "[]", `true,"topics":[]`] {
       expect replay("\"skip_withdrawn\":{value}") == "bad_request"
     }
+  })
+}
+
+// ## Changes during a replay
+
+test "a stalled replay sends all that's saved meanwhile, so no withdrawn verdict stays on display" {
+  with_server(() => {
+    // The network holds only the first few of these for a client that isn't reading.
+    large = List.filled_by(8, i => accept("ann", publish("large-{i}", "x".repeat(33_000))))
+    _ = accept("ann", retract(large[1]))
+    _ = client.exchange("news", "{selecting(skip)}\n", 0s)
+    scenarios.wait(1s)
+
+    // Verdict 1 has been sent by now, and 7 and 8 haven't.
+    _ = accept("ann", retract(large[0]))
+    _ = accept("ann", retract(large[6]))
+    _ = accept("ann", retract(accept("ann", correct(large[7], "true"))))
+    expect outline(receive("news")) == "1 3 4 5 6 10 11 12 13 14 [14]"
+  })
+}
+
+test "whatever the order of two editors and a subscriber, it's left showing just what stands" {
+  with_server(() => {
+    id = correct_flu_twice()
+    client.sign_in("bo", "bo")
+    (_, _, first) = simulate(only: [], () => {
+      tasks.all(
+        () => accept("ann", correct(id[9], "false")),
+        () => accept("bo", retract(id[2])),
+        () => follow("news", skip),
+      )
+    })
+
+    var showing = Map<Text, Text>()
+    for line in client.events(first + receive("news")) {
+      if client.kind(line) == "verdict" {
+        expect not showing.has(field(line, "claim"))
+        expect not [id[1], id[3], id[7]].has(field(line, "id"))
+        showing[field(line, "claim")] = line
+      } else {
+        showing.retain((_, shown) => field(shown, "id") != field(line, "withdraws"))
+      }
+    }
+
+    expect showing.values()
+      == ["clinics", "flu"].map(name => client.ask("ann", client.look_up(name)))
   })
 }
