@@ -1,6 +1,6 @@
 // Runs generated actions on both the server and a plain model of SPEC.md, while newsrooms follow
 // the feed or a selection, and sometimes drop their connections before they have handled all that
-// they were sent.
+// they were sent. Some ask to skip withdrawn verdicts.
 import json
 import server/scenarios { close, power_loss, start }
 import ./client { ask, field, kind }
@@ -73,6 +73,24 @@ fn Model.selected_ids(self, selection: Selection) -> List<Text> {
   List.filled_by(@ids.size, at => at).filter(at => @is_selected(at, selection)).map(at => @ids[at])
 }
 
+// What a subscriber that skips withdrawn verdicts is sent of the events from `start` on.
+fn Model.ids_without_withdrawn(self, start: Size, selection: Selection?) -> List<Text> {
+  selected = selection.map(it => @selected_ids(it)) else @ids
+  var sent = List<Text>()
+  for at in start..@events.size {
+    if not selected.has(@ids[at]) { continue }
+    if @is_standing(at) {
+      has_note = @events[at].replaces != "" and at > start
+      if has_note { sent.push_unique(@ids[at - 1]) }
+      sent.push(@ids[at])
+    } else if @ids[..start].has(@events[at].withdraws) {
+      sent.push(@ids[at])
+    }
+  }
+
+  sent
+}
+
 fn Model.publish(edit self, claim_id: Str, given: Topics?) {
   on_claim = List.filled_by(@events.size, at => at).filter(at => @events[at].claim_id == claim_id)
   request = match on_claim.last() {
@@ -124,16 +142,36 @@ fn Model.compare_with_feed(edit self) {
   @ids = client.ids(lines)
 }
 
+fn Model.apply(edit self, action: Action) {
+  match action {
+    :publish(subject, given) => @publish(subject.name, given)
+    :correct(pick, given) => @withdraw(pick, is_correction: true, given: given)
+    :retract(pick) => @withdraw(pick, is_correction: false)
+    :handle_one_line_and_drop => {}
+    :restart => {
+      power_loss()
+      start([])
+      client.reconnect("ann")
+    }
+  }
+
+  @compare_with_feed()
+}
+
 // `showing` has the id of the verdict that's on display for each claim.
 type Newsroom {
   selection: Selection? = none,
+  skips_withdrawn: Bool = false,
   cursor: Text = "",
   handled: List<Text> = [],
   showing: Map<Text, Text> = Map(),
 }
 
+fn Newsroom.gets_everything(self) -> Bool { @selection is none and not @skips_withdrawn }
+
 fn Newsroom.connect(self, connection: Str) -> List<Text> {
-  request = @selection?.request(@cursor) else client.subscription(@cursor)
+  var request = @selection?.request(@cursor) else client.subscription(@cursor)
+  if @skips_withdrawn { request = request.replace("}", `,"skip_withdrawn":true}`) }
   client.exchange(connection, "{request}\n", 1s)
 }
 
@@ -145,15 +183,15 @@ fn Newsroom.connect_and_handle(edit self, limit: Size) {
 fn Newsroom.handle(edit self, lines: [Text]) {
   for line in lines {
     if kind(line) == "caught_up" {
-      if @selection is not none { @cursor = field(line, "cursor") }
+      if not @gets_everything() { @cursor = field(line, "cursor") }
       continue
     }
 
     claim_id = field(line, "claim")
     if kind(line) == "tombstone" {
-      // A correction that moves a verdict into a selection withdraws one that wasn't sent.
+      // It may withdraw a verdict that wasn't sent, as when a correction moves into a selection.
       withdrawn = field(line, "withdraws")
-      was_sent = @selection is none or @handled.has(withdrawn)
+      was_sent = @gets_everything() or @handled.has(withdrawn)
       expect @showing.swap_remove(claim_id) == if was_sent { some(withdrawn) } else { none }
     } else {
       expect not @showing.has(claim_id)
@@ -175,24 +213,15 @@ test "the server agrees with a plain list of events" (actions: Actions, selectio
     live.handle(live.connect("live"))
     client.sign_in("ann", "ann")
     for action in actions {
-      match action {
-        :publish(subject, given) => model.publish(subject.name, given)
-        :correct(pick, given) => model.withdraw(pick, is_correction: true, given: given)
-        :retract(pick) => model.withdraw(pick, is_correction: false)
-        :handle_one_line_and_drop => {
-          whole.connect_and_handle(1)
-          desk.connect_and_handle(1)
-        }
-        :restart => {
-          power_loss()
-          start([])
-          client.reconnect("ann")
-          close("live")
-          live.handle(live.connect("live"))
-        }
+      model.apply(action)
+      if action is :handle_one_line_and_drop {
+        whole.connect_and_handle(1)
+        desk.connect_and_handle(1)
+      } else if action is :restart {
+        close("live")
+        live.handle(live.connect("live"))
       }
 
-      model.compare_with_feed()
       live.handle(client.receive("live"))
       expect live.handled == model.selected_ids(selection)
       expect not model.events.any(event => live.showing.values().has(event.withdraws))
@@ -201,5 +230,37 @@ test "the server agrees with a plain list of events" (actions: Actions, selectio
     whole.connect_and_handle(model.events.size)
     desk.connect_and_handle(model.events.size)
     expect whole.handled == model.ids and desk.handled == live.handled
+  })
+}
+
+test "skipping withdrawn verdicts agrees with the list, from every cursor" (
+  actions: Actions,
+  selection: Selection?,
+) with scenarios {
+  scenarios.run(main.main, settings: client.settings, () => {
+    var model = Model {}, desk = Newsroom { selection, skips_withdrawn: true }
+    client.sign_in("ann", "ann")
+    for action in actions {
+      model.apply(action)
+      if action is :handle_one_line_and_drop { desk.connect_and_handle(1) }
+    }
+
+    for skipped in 0..=model.ids.size {
+      cursor = model.ids[..skipped].last() else ""
+      lines = Newsroom { selection, skips_withdrawn: true, cursor }.connect("news")
+      close("news")
+      expect client.ids(lines) == model.ids_without_withdrawn(skipped, selection)
+      expect lines.last().map(line => field(line, "cursor")) == (model.ids.last() else "")
+    }
+
+    // However often it dropped, it ends up showing just the verdicts that stand and that it
+    // follows.
+    desk.connect_and_handle(model.events.size)
+    followed = selection.map(it => model.selected_ids(it)) else model.ids
+    for at, id in model.ids {
+      is_due = model.is_standing(at) and followed.has(id)
+      expect desk.showing.values().has(id) == is_due
+      if is_due { expect desk.handled.count(other => other == id) == 1 }
+    }
   })
 }
