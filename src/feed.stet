@@ -23,6 +23,15 @@ pub fn follow(
   take selection: Selection,
   skips_withdrawn: Bool,
 ) {
+  // What may be left out lies between the cursor and the newest event that's saved by now.
+  claim before stream(_, _, filter) {
+    if filter.skips_withdrawn_in is some(replay) {
+      replay.after == position_of(cursor)
+        and last saved_state.Database<History>.state(_) returned saved
+        and replay.through == saved.last
+    }
+  }
+
   // This comes before any wait, since nothing that's saved from now on may be left out.
   replay = Replay { after: position_of(cursor), through: database.state().last }
   filter = Filter { selection, skips_withdrawn_in: if skips_withdrawn { replay } else { none } }

@@ -74,6 +74,9 @@ pub fn History.latest_on(self, claim_id: ClaimId) -> Entry? {
 // between, and then be left out though its tombstone had been sent.
 pub fn History.entries_after(self, position: Size, budget: Int) -> List<Entry> {
   claim @come_next(position, result)
+  claim if @has_no_gaps() and @has_whole_corrections() and result.last() is some(entry) {
+    not @is_correction_at(entry.position)
+  }
 
   var entries = List<Entry>(), weight = 0
   for next in position + 1..@last + 1 {
@@ -92,7 +95,13 @@ pub fn History.pick(self, entries: [Entry], filter: Filter) -> Set<Int> {
   claim @picks_just(entries, filter, result)
 
   var picked = Set<Int>()
-  for entry in entries {
+  for at, entry in entries {
+    invariant if @can_apply(filter) and @has_all(entries) {
+      (every position in picked { @passes(filter, position) }) and every done in entries[..at] {
+        if @passes(filter, done.position) { picked.has(done.position) }
+      }
+    }
+
     if @should_send(entry, filter) { picked.add(entry.position) }
   }
 
@@ -100,6 +109,10 @@ pub fn History.pick(self, entries: [Entry], filter: Filter) -> Set<Int> {
 }
 
 fn History.should_send(self, entry: Entry, filter: Filter) -> Bool {
+  claim if @can_apply(filter) and @events.row(entry.position) == entry.event {
+    result == @passes(filter, entry.position)
+  }
+
   Entry { position, event } = entry
   if not filter.selection.has(event) { return false }
   replay = filter.skips_withdrawn_in else return true

@@ -267,10 +267,18 @@ spec fn History.passes(self, filter: Filter, position: Int) -> Bool {
   @is_sent_to(filter.selection, position) and not @is_left_out(filter, position)
 }
 
+// Only the search for withdrawn verdicts depends on the history's rules.
+spec fn History.can_apply(self, filter: Filter) -> Bool {
+  filter.skips_withdrawn_in is none or (@is_valid() and @has_whole_corrections())
+}
+
+spec fn History.has_all(self, entries: [Entry]) -> Bool {
+  every entry in entries { @events.row(entry.position) == entry.event }
+}
+
 // Whether, of these saved entries, `picked` has the positions of just those that pass the filter.
 pub spec fn History.picks_just(self, entries: [Entry], filter: Filter, picked: Set<Int>) -> Bool {
-  are_saved = every entry in entries { @events.row(entry.position) == entry.event }
-  if @is_valid() and @has_whole_corrections() and are_saved {
+  if @can_apply(filter) and @has_all(entries) {
     every entry in entries {
       picked.has(entry.position) == @passes(filter, entry.position)
     }
