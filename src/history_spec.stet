@@ -284,3 +284,55 @@ pub spec fn History.picks_just(self, entries: [Entry], filter: Filter, picked: S
     }
   }
 }
+
+// Whether this history has all the events of an earlier one, as every later state does.
+spec fn History.continues(self, earlier: History) -> Bool {
+  every position: Int {
+    if earlier.events.row(position) is some(event) { @events.row(position) == event }
+  }
+}
+
+// Whether this was the history when a subscriber with this filter asked to skip withdrawn verdicts.
+spec fn History.is_start_of(self, filter: Filter) -> Bool {
+  @is_ready_for_selections()
+    and filter.skips_withdrawn_in is some(replay)
+    and replay.through == @last
+}
+
+// These hold of every read, however much has been saved since the subscription began.
+pub proof fn only_withdrawn_verdicts_are_skipped(
+  start: History,
+  now: History,
+  filter: Filter,
+  id: EventId,
+) {
+  require start.is_start_of(filter) and now.is_ready_for_selections() and now.continues(start)
+  claim if start.is_withdrawn(id.position) { not now.passes(filter, id.position) }
+  claim if now.stands(id) or id.position > start.last {
+    now.passes(filter, id.position) == now.is_sent_to(filter.selection, id.position)
+  }
+
+  claim if now.is_correction_at(id.position - 1) and now.passes(filter, id.position) {
+    now.passes(filter, id.position - 1)
+  }
+}
+
+// Skipping leaves no withdrawn verdict on display, whether an earlier read sent it or the
+// subscriber had it already.
+pub proof fn no_needed_tombstone_is_skipped(
+  start: History,
+  earlier: History,
+  now: History,
+  filter: Filter,
+  position: Int,
+  target: Int,
+) {
+  require start.is_start_of(filter) and earlier.continues(start) and now.continues(earlier)
+  require now.is_ready_for_selections() and now.withdraws(position, target)
+  claim if earlier.passes(filter, target) { now.passes(filter, position) }
+  claim if filter.skips_withdrawn_in is some(replay)
+      and target <= replay.after
+      and now.is_sent_to(filter.selection, target) {
+    now.passes(filter, position)
+  }
+}
