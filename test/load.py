@@ -367,9 +367,10 @@ def read_until_answered(crowd, client):
         return total
 
 
-def largest_selection(claims):
+def largest_selection(claims, **fields):
     """Selects just these claims, and fills the rest of a request with names that nobody uses."""
     request = {"type": "subscribe", "topics": [f"{i:032}" for i in range(64)], "claims": claims}
+    request.update(fields)
     count = 1000 - len(claims)
     size = (MAX_REQUEST_SIZE - len(json.dumps(request))) // count - len(', ""')
     return {**request, "claims": claims + [f"{i:0{size}}" for i in range(count)]}
@@ -381,6 +382,7 @@ def ways_to_read(ids):
         "subscribe": [{"type": "subscribe"}],
         "resume": [{"type": "subscribe", "cursor": ids[0]}],
         "select": [largest_selection([f"{i}" for i in range(len(ids))])],
+        "skip": [{"type": "subscribe", "skip_withdrawn": True}],
         "look_up": [{"type": "look_up", "claim": f"{i}"} for i in range(len(ids))],
     }
 
@@ -446,6 +448,50 @@ def check_rare_topic():
         began = time.monotonic()
         assert editor().ask({"type": "retract", "withdraws": newest})["type"] == "accepted"
         assert time.monotonic() - began < 1
+
+
+def check_skipping_replay():
+    """8,000 of 48,000 verdicts are withdrawn. While 20 subscribers catch up without them, a
+    correction is saved and sent in a second, and each is sent just what it should be."""
+    with running(data="skipping"):
+        publish_all([publish(f"{i}") for i in range(44_000)])
+        ids = [event["id"] for event in subscriber().events(44_000)]
+        publish_all([{"type": "retract", "withdraws": id} for id in ids[1::11]])
+        correction = {"type": "correct", "verdict": verdict()}
+        publish_all([{**correction, "replaces": id} for id in ids[2::11]])
+        whole = subscriber()
+        lines = [whole.lines.readline() for _ in range(56_000)]
+        standing = [line for i, line in enumerate(lines[:44_000]) if i % 11 not in (1, 2)]
+        expected = b"".join(standing + lines[48_000:])
+
+        ann, crowd = editor(), [subscriber(skip_withdrawn=True) for _ in range(20)]
+        assert all(client.lines.peek(1) for client in crowd)
+        with ThreadPoolExecutor(len(crowd)) as pool:
+            replays = pool.map(lambda client: client.lines.read(len(expected)), crowd)
+            began = time.monotonic()
+            ann.ask({"type": "correct", "replaces": ids[0], "verdict": verdict()})
+            tombstone, replacement = whole.events(2)
+            assert time.monotonic() - began < 1
+            assert all(replay == expected for replay in replays)
+
+        assert all(client.events(2) == [tombstone, replacement] for client in crowd)
+
+
+def check_largest_corrections():
+    """Of 100 claims that were each corrected twice by the largest requests, a subscriber with the
+    largest selection that skips withdrawn verdicts gets just the second corrections."""
+    with running(data="corrections"):
+        ann, claims = editor(), [f"{i:0256}" for i in range(100)]
+        for i, claim in enumerate(claims):
+            id = ann.ask(padded(publish(claim), MAX_REQUEST_SIZE))["id"]
+            for reason in ["", "r" * (650 * i)]:
+                request = {"type": "correct", "replaces": id, "reason": reason}
+                id = ann.ask(padded({**request, "verdict": verdict()}, MAX_REQUEST_SIZE))["id"]
+
+        expected = [event for i, event in enumerate(subscriber().events(500)) if i % 5 >= 3]
+        client = Client(largest_selection(claims, skip_withdrawn=True))
+        assert [client.receive() for _ in expected] == expected
+        assert client.receive() == {"type": "caught_up", "cursor": id}
 
 
 # Verdicts that take far more room in memory than on the wire, far less, and about the same.
@@ -514,6 +560,8 @@ def main():
         check_retrying_crowd(kind)
     check_busy_server()
     check_rare_topic()
+    check_skipping_replay()
+    check_largest_corrections()
     for shape in LARGE_VERDICTS:
         check_stalled_crowd(shape)
 
