@@ -1,7 +1,8 @@
 # Claim revision subscription server
 A TCP server that streams fact-check verdicts and their corrections to newsrooms. A subscriber
 resumes from a saved cursor, and a verdict is always withdrawn before it's replaced. A newsroom can
-take the whole feed, or follow just some topics and claims.
+take the whole feed, or follow just some topics and claims, and can catch up without the verdicts that
+have been withdrawn.
 
 ## Running it
     stet build
@@ -53,7 +54,7 @@ in order. `?` marks a field that may be left out.
 | `correct` | `replaces`, `verdict`, `topics`?, `reason`? | `accepted`, with the replacement's `id` |
 | `retract` | `withdraws`, `reason`? | `accepted`, with the tombstone's `id` |
 | `look_up` | `claim` | the claim's latest event |
-| `subscribe` | `cursor`?, `topics`?, `claims`? | every selected event after the cursor, or from the start, and then live ones |
+| `subscribe` | `cursor`?, `topics`?, `claims`?, `skip_withdrawn`? | every selected event after the cursor, or from the start, and then live ones |
 
 | Event | Fields beside `id`, `claim`, `by` and `at` |
 |-|-|
@@ -123,9 +124,27 @@ cursor, but the server remembers no selection, and a new one only applies after 
 - **To narrow it,** keep your cursor, but first take down every verdict that has neither one of your
   remaining claims nor one of your remaining topics. You might never hear of its withdrawal.
 - **To widen it,** or to both add and drop names, subscribe with the whole new selection and no
-  cursor, since your old one would skip the earlier verdicts on what you've added. Build a new display
-  from that replay out of sight, as it includes verdicts that were later withdrawn. At the first
-  `caught_up`, put it in place of the old one, and save the new selection and cursor together.
+  cursor, since your old one would skip the earlier verdicts on what you've added. Set
+  `skip_withdrawn`, and build a new display from that replay. Don't add to the old one, since the
+  replay won't tell you which of its verdicts have been withdrawn meanwhile. At the first `caught_up`,
+  put the new display in its place, and save the new selection and cursor together.
+
+### Catching up without withdrawn verdicts
+    {"type":"subscribe","skip_withdrawn":true}
+
+This works with or without a cursor or a selection. `false` and `null` are the same as leaving it out,
+and anything else but `true` gets `bad_request`.
+- The replay leaves out each verdict that was withdrawn before you subscribed, and its tombstone. One
+  that's withdrawn while the replay runs may be sent or left out.
+- A replacement that's sent still has its correction's tombstone just before it, for its `reason`,
+  unless that tombstone is your cursor.
+- You still get the tombstone of a verdict that's at or before your cursor, since you may be showing
+  it. Its replacement is left out if that's been withdrawn too, so don't wait for `replaced_by`.
+- Events that are saved after you subscribed are never left out.
+- The events that you get are unchanged, and in order. A tombstone may name a verdict that you never
+  had, and there's then nothing to take down.
+- `caught_up` has a `cursor`, and is timed, as it is with a selection. What's left out counts as
+  passed over.
 
 ## What's proved
 **The saved history.** The first six hold after every change, including any that's added later.
@@ -163,12 +182,17 @@ cursor, but the server remembers no selection, and a new one only applies after 
 - Unless the read fails, a cursor is accepted exactly when the history has an event with that id.
   An id's tag is 32 random bits, so one from another history passes about once in 4 billion tries.
 - The events that are handed to a subscriber's connection are just the saved ones that its selection
-  has, by the three rules above, from just after its cursor, in order, with none skipped or repeated.
-  Each message has its event's fields.
+  has, by the three rules above, from just after its cursor, in order, with none repeated. None is
+  skipped unless it asked for `skip_withdrawn`. Each message has its event's fields.
+- With `skip_withdrawn`, it's handed no verdict that was withdrawn when its subscription began. Of the
+  selected events after its cursor, it's still handed each verdict that stands, the tombstone before
+  each replacement that it's handed, the tombstone of each verdict that it was handed or that's at or
+  before its cursor, and everything that's saved later. That the subscription begins as soon as its
+  request is read is only tested.
 - A `caught_up` cursor is the last event that was sent or passed over, or else the subscriber's own.
-- Without a selection, `caught_up` is only sent when the subscriber has been sent all that's saved.
-  With one, it may also come while events are being passed over, but only once the subscriber has been
-  through all that was saved at some time since it subscribed.
+- Without a selection or `skip_withdrawn`, `caught_up` is only sent when the subscriber has been sent
+  all that's saved. With either, it may also come while events are being passed over, but only once
+  the subscriber has been through all that was saved at some time since it subscribed.
 - That the feed keeps going, wakes at once for a new event, and sends `caught_up` on time and no more
   often, is only tested.
 
@@ -192,7 +216,8 @@ source, and once more that a change leaves the old events alone.
 - After a restore from a copy of the stopped server's folder, the lost events' cursors are refused.
 - A slow or stalled client holds up nobody, and a server that's full of them has memory enough,
   unless nearly all have the largest selections (see NOTES.md).
-- Searches for a rare topic hold up no sign-in, correction or live event.
+- Searches for a rare topic, and replays that skip withdrawn verdicts, hold up no sign-in, correction
+  or live event.
 - A fact-checker gets in on their own address past a crowd on the public one, and on the public one
   when it's full of subscribers who stay, or busy with hundreds of replays.
 - The time limits, shutdown, and the limit on wrong tokens.
@@ -202,7 +227,7 @@ source, and once more that a change leaves the old events alone.
 ## How it's built
 In src/, **history.stet** has the saved tables and the rules for changing them, and
 **history_spec.stet** the terms for their proofs. **events.stet** has the data, and
-**protocol.stet** its JSON. **selection.stet** says which events a subscriber follows. **talk.stet**
+**protocol.stet** its JSON. **selection.stet** says which events a subscriber asks for. **talk.stet**
 answers requests, **feed.stet** serves a subscriber, and **access.stet** checks tokens.
 **seats.stet** keeps room for fact-checkers, and **reads.stet** makes readers take turns.
 **main.stet** opens the addresses. The tests there run the real main on a simulated network and
