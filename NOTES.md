@@ -1,10 +1,9 @@
 # Notes
 
 ## Open questions about the spec
-- Should a server that's short of memory admit fewer connections, now that each may hold a selection?
-  It allows 256 KB for each, and a stalled subscriber with the largest selection takes about 315 KB.
-  If nearly all are like that, some readers are disconnected, and have to resume. Raising
-  `memory_per_connection` would mend that, but would take room from plain subscribers, so it stays.
+- Should `skip_withdrawn` leave out the tombstone of a verdict that's at or before the cursor? It's
+  sent, since the newsroom may be showing that verdict (rule 12). So one that resumes partway through
+  a replay can get tombstones for verdicts that it was spared.
 
 ## Rules that must always hold
 1. When I resume from my cursor, I get every later event once, in the order that everyone gets them,

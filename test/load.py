@@ -523,6 +523,22 @@ def check_stalled_crowd(shape):
                     assert id.encode() in client.lines.readline(), way
 
 
+def check_stalled_selections():
+    """README.md's limit: half of the connections may be stalled subscribers with the largest
+    selections. These verdicts make the longest batch, since three of them just fail to fill one."""
+    longest = {**verdict(), "explanation": "\x01" * 10_600}
+    claims = [f"{i}" for i in range(100)]
+    with running(data="selections"):
+        ann = editor()
+        ids = [ann.ask({**publish(claim), "verdict": longest})["id"] for claim in claims]
+
+    with running(data="selections", settings={"STET_MEMORY": "64M"}):  # room for 128 connections
+        crowd = [Client(largest_selection(claims, skip_withdrawn=True)) for _ in range(64)]
+        assert [event["id"] for event in subscriber().events(len(ids))] == ids
+        for client in crowd:
+            assert all(id.encode() in client.lines.readline() for id in ids)
+
+
 def publish_until_cut_off(name):
     client, confirmed = editor(), []
     try:
@@ -564,6 +580,7 @@ def main():
     check_largest_corrections()
     for shape in LARGE_VERDICTS:
         check_stalled_crowd(shape)
+    check_stalled_selections()
 
     server = start_server()
     try:
