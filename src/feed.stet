@@ -24,9 +24,9 @@ pub fn follow(
   skips_withdrawn: Bool,
 ) {
   // What may be left out lies between the cursor and the newest event that's saved by now.
-  claim before stream(_, _, filter) {
+  claim before stream(_, from, filter) {
     if filter.skips_withdrawn_in is some(replay) {
-      replay.after == position_of(cursor)
+      replay.after == position_of(from)
         and last saved_state.Database<History>.state(_) returned saved
         and replay.through == saved.last
     }
