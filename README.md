@@ -152,22 +152,25 @@ and anything else but `true` gets `bad_request`.
   passed over.
 
 ## What's proved
-**The saved history.** The first six hold after every change, including any that's added later.
+**The saved history.** These hold after every change, even a kind of change that's added later:
 - An event is never changed or removed, and events are numbered with no gaps.
 - Between any two verdicts on one claim, there's a tombstone for the first.
 - No verdict is withdrawn twice.
 - No change saves half of a correction. Its tombstone and replacement are adjacent, name each other,
   and have the same claim, `by` and `at`.
-- Any selection that has a verdict also has the tombstone that withdraws it, and if that verdict is a
-  replacement, the tombstone before it.
+- If a selection has a verdict, it has the tombstone that withdraws it. If it has a replacement, it
+  has the tombstone before it.
 - A new verdict has a source, and no blank statement, rating or source. Which characters count as
   blank is tested on every one of them. That other text is accepted is only tested.
+
+**Publishing, correcting and retracting.**
 - A correction or a retraction passes the history's checks exactly when it names a verdict that no
   tombstone has withdrawn, and then it withdraws that verdict.
 - A publish passes exactly when the claim has no events and there's no `follows`, or when `follows`
   names the claim's newest event and that's a tombstone.
-- A change adds just its own events, with the verdict, topics, reason, name and time that it was
-  given. A correction that's given no topics keeps the old ones. A refused change adds nothing.
+- A change adds just its own events, with the verdict, topics and reason that it was given. A
+  correction that's given no topics keeps the old ones. A change that fails those checks adds nothing.
+  That `at` is the time of the change is only tested.
 
 **Requests.**
 - Nothing is changed unless that connection has shown a valid token, and `by` names the owner of a
@@ -177,29 +180,32 @@ and anything else but `true` gets `bad_request`.
 - The reply to a change is `accepted` exactly when the store says that it's saved. That its `id` is
   the new event's, and which error a failure gets, are only tested.
 - The reply to a change or a look-up is handed to the connection before the next request is read.
-- A look-up or a subscription is only served if the client has signed in, or was given one of the
-  seats for those who haven't. A connection that's marked as the fact-checkers' has to sign in. That
-  their address marks its connections so, and that the seats leave room for them, are only tested.
+- To look up or subscribe, a client has to sign in, or be given a place on the public address. That
+  the server tells its two addresses apart, and keeps some places for fact-checkers, is only tested.
 - Unless the read fails, `look_up` answers with the claim's newest event, or `unknown_claim` if it
   has none. That event is a verdict that can be corrected, or else the tombstone to put in `follows`.
 
-**The feed.**
-- Unless the read fails, a cursor is accepted exactly when the history has an event with that id.
-  An id's tag is 32 random bits, so one from another history passes about once in 4 billion tries.
-- The events that are handed to a subscriber's connection are just the saved ones that its selection
-  has, by the three rules above, from just after its cursor, in order, with none repeated. None is
-  skipped unless it asked for `skip_withdrawn`. Each message has its event's fields.
-- With `skip_withdrawn`, it's handed no verdict that was withdrawn when its subscription began. Of the
-  selected events after its cursor, it's still handed each verdict that stands, the tombstone before
-  each replacement that it's handed, the tombstone of each verdict that it was handed or that's at or
-  before its cursor, and everything that's saved later. That the subscription begins as soon as its
-  request is read is only tested.
+**The feed.** These rules say that a subscriber is sent nothing wrong, and that nothing is missing
+from what it's been sent so far. That the feed starts and keeps going, wakes at once for a new event,
+and sends `caught_up` on time and no more often, is only tested.
+- Unless the read fails, a cursor passes its check exactly when the history has an event with that
+  id. If it doesn't pass, no event is sent. That `unknown_cursor` is sent then, and only then, is only
+  tested.
+- An id's tag is 32 random bits, so a cursor from another history passes about once in 4 billion tries.
+- A subscriber is only sent saved events that it selected, each with the fields that were saved. They
+  start just after its cursor and come in order, with none repeated. None is skipped unless it asked
+  for `skip_withdrawn`.
+- With `skip_withdrawn`, it's sent no verdict that was withdrawn when its subscription began. That the
+  subscription begins as soon as its request is read is only tested.
+- Of the selected events after the cursor, `skip_withdrawn` never leaves out:
+  - a verdict that stands
+  - the tombstone before a replacement that's sent
+  - the tombstone of a verdict that was sent, or that's at or before the cursor
+  - anything that's saved after the subscription began.
 - A `caught_up` cursor is the last event that was sent or passed over, or else the subscriber's own.
-- Without a selection or `skip_withdrawn`, `caught_up` is only sent when the subscriber has been sent
-  all that's saved. With either, it may also come while events are being passed over, but only once
-  the subscriber has been through all that was saved at some time since it subscribed.
-- That the feed keeps going, wakes at once for a new event, and sends `caught_up` on time and no more
-  often, is only tested.
+- `caught_up` never comes before the end of the replay. Without a selection or `skip_withdrawn`, it
+  only comes when the subscriber has been sent all that's saved. With either, it may also come while
+  newer events are being passed over.
 
 **Where the proofs stop.** They take the libraries' word for what the store's tables hold, which
 tokens are valid, and that bytes which are handed to a connection leave in order. They begin at a
