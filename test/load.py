@@ -1,116 +1,21 @@
 #!/usr/bin/env python3
 """Runs the built server, for what a simulation can't show: real sockets, a real kill, the largest
-requests and many clients. The test runner sets PROGRAM and PORT."""
+requests and many clients."""
 import contextlib
 import json
 import math
 import os
-import resource
 import selectors
 import shutil
 import socket
-import subprocess
-import threading
 import time
 from concurrent.futures import ThreadPoolExecutor
 from pathlib import Path
 
+from harness import *
+
 FIXTURES = Path(__file__).parent / "fixtures"
-PORT = int(os.environ["PORT"])
-CHECKERS_PORT = PORT + 2
-TOKEN = "0123456789abcdef0123456789abcdef"
-SIGN_IN = {"type": "sign_in", "token": TOKEN}
-BOTH_ADDRESSES = ["--checkers-listen", f"127.0.0.1:{CHECKERS_PORT}"]
-MAX_REQUEST_SIZE = 65536
 MAX_OPEN_FILES = 256  # low enough to fill the server
-
-
-def launch(port=PORT, checkers=f"ann:{TOKEN}", data="data", settings={}, flags=[], **options):
-    return subprocess.Popen(
-        [os.environ["PROGRAM"], "--listen", f"127.0.0.1:{port}", "--data", data, *flags],
-        env={**os.environ, "CHECKERS": checkers, **settings},
-        stdout=subprocess.PIPE,
-        **options,
-    )
-
-
-def exit_code(server):
-    try:
-        return server.wait(20)
-    finally:
-        server.kill()
-
-
-def start_server(**options):
-    server = launch(**options)
-    assert server.stdout.readline().startswith(b"listening")
-    return server
-
-
-@contextlib.contextmanager
-def running(**options):
-    server = start_server(**options)
-    try:
-        yield
-    finally:
-        server.kill()
-        server.wait()
-
-
-class Client:
-    def __init__(self, *opening, port=PORT):
-        self.socket = socket.create_connection(("127.0.0.1", port), timeout=60)
-        self.lines = self.socket.makefile("rb")
-        self.send(*opening)
-
-    def send(self, *requests):
-        self.socket.sendall(b"".join(json.dumps(each).encode() + b"\n" for each in requests))
-
-    def receive(self):
-        return json.loads(self.lines.readline())
-
-    def ask(self, request):
-        self.send(request)
-        return self.receive()
-
-    def events(self, count):
-        messages = []
-        while len(messages) < count:
-            message = self.receive()
-            if message["type"] != "caught_up":
-                messages.append(message)
-        return messages
-
-    def close(self):
-        self.lines.close()
-        self.socket.close()
-
-
-def editor(port=PORT):
-    client = Client(SIGN_IN, port=port)
-    assert (reply := client.receive())["type"] == "signed_in", reply
-    return client
-
-
-def subscriber(cursor=None, **fields):
-    return Client({"type": "subscribe", "cursor": cursor, **fields})
-
-
-def position(id):
-    return int(id.split("-")[0])
-
-
-def verdict(sources=("https://a.test/1",)):
-    return {"statement": "Crime doubled", "rating": "false", "explanation": "", "sources": [*sources]}
-
-
-def publish(claim, **details):
-    return {"type": "publish", "claim": claim, "verdict": verdict(**details)}
-
-
-def padded(request, size):
-    request["verdict"]["explanation"] = "x" * (size - len(json.dumps(request)))
-    return request
 
 
 def check_racing_editors():
@@ -226,10 +131,6 @@ def check_folder_from_before_skipping():
         assert client.receive() == {"type": "caught_up", "cursor": "5-f5e0598e"}
 
 
-def limit_open_files(count=MAX_OPEN_FILES):
-    resource.setrlimit(resource.RLIMIT_NOFILE, (count, count))
-
-
 def check_full_server():
     """A server that's full of subscribers turns more away, but still lets a fact-checker in. It
     serves those it has, and recovers when one leaves."""
@@ -259,10 +160,6 @@ def check_full_server():
     assert first["id"] == newest
 
 
-def running_on_both_addresses(data):
-    return running(data=data, flags=BOTH_ADDRESSES, preexec_fn=lambda: limit_open_files(1024))
-
-
 def check_held_port():
     """If either port is taken, the server exits with 1, and never says that it's ready."""
     for port in [PORT, CHECKERS_PORT]:
@@ -283,56 +180,6 @@ def check_separate_rooms():
         editors = [editor(CHECKERS_PORT) for _ in range(16)] + [editor()]
         for i, client in enumerate(editors):
             assert client.ask(padded(publish(f"{i}"), MAX_REQUEST_SIZE))["type"] == "accepted"
-
-
-@contextlib.contextmanager
-def retrying_crowd(size, opening):
-    """Every 0.1 s, each of these clients reads once from the public address. If it finds itself
-    closed, it connects and sends `opening` again."""
-
-    def connect():
-        client = socket.create_connection(("127.0.0.1", PORT), timeout=60)
-        client.setblocking(False)
-        with contextlib.suppress(ConnectionError):
-            client.send(opening)
-        return client
-
-    def is_closed(client):
-        try:
-            return client.recv(1 << 16) == b""
-        except BlockingIOError:
-            return False
-        except ConnectionError:
-            return True
-
-    def keep_retrying():
-        while not is_over.wait(0.1):
-            for i, client in enumerate(crowd):
-                if is_closed(client):
-                    client.close()
-                    crowd[i] = connect()
-                    has_retried.set()
-
-    has_retried, is_over = threading.Event(), threading.Event()
-    crowd = [connect() for _ in range(size)]
-    with ThreadPoolExecutor(1) as pool:
-        retries = pool.submit(keep_retrying)
-        try:
-            assert has_retried.wait(60)
-            yield
-        finally:
-            is_over.set()
-        retries.result()
-    for client in crowd:
-        client.close()
-
-
-# What each of a crowd sends. The last takes the server long to parse, and is then refused.
-OPENINGS = {
-    "subscribe": b'{"type":"subscribe"}\n',
-    "silence": b"",
-    "heavy": json.dumps(publish("heavy", sources=["s"] * 13_000)).encode() + b"\n",
-}
 
 
 def check_retrying_crowd(kind):
@@ -367,15 +214,6 @@ def read_until_answered(crowd, client):
         return total
 
 
-def largest_selection(claims, **fields):
-    """Selects just these claims, and fills the rest of a request with names that nobody uses."""
-    request = {"type": "subscribe", "topics": [f"{i:032}" for i in range(64)], "claims": claims}
-    request.update(fields)
-    count = 1000 - len(claims)
-    size = (MAX_REQUEST_SIZE - len(json.dumps(request))) // count - len(', ""')
-    return {**request, "claims": claims + [f"{i:0{size}}" for i in range(count)]}
-
-
 def ways_to_read(ids):
     """The requests for each way that a stranger can read these events, on claims "0", "1"…"""
     return {
@@ -403,19 +241,6 @@ def check_busy_server():
             share_sent = read_until_answered(crowd, ann) / (len(crowd) * history_size)
             assert ann.receive()["type"] == "signed_in", way
             assert share_sent < 1 / 4, (way, share_sent)
-
-
-def publish_all(requests):
-    """Shares these among many editors, whose changes are saved together."""
-
-    def publish_share(share):
-        with contextlib.closing(editor()) as client:
-            for start in range(0, len(share), 100):
-                client.send(*(some := share[start : start + 100]))
-                assert all(client.receive()["type"] == "accepted" for _ in some)
-
-    with ThreadPoolExecutor(50) as pool:
-        list(pool.map(publish_share, [requests[i::50] for i in range(50)]))
 
 
 def check_rare_topic():
@@ -562,9 +387,6 @@ def check_resumed(cursor, seen, confirmed):
 
 
 def main():
-    # The usual 1,024 files are too few for the crowds that this script opens.
-    limit_open_files(resource.getrlimit(resource.RLIMIT_NOFILE)[1])
-
     # An empty token would let anyone sign in.
     assert exit_code(launch(checkers="ann:")) == 2
     check_old_blank_verdicts()
@@ -595,7 +417,7 @@ def main():
             finally:
                 server.kill()
                 server.wait()
-        server = start_server(preexec_fn=limit_open_files)
+        server = start_server(preexec_fn=lambda: limit_open_files(MAX_OPEN_FILES))
         check_resumed(cursor, seen, [id for writer in writers for id in writer.result()])
         check_full_server()
 
