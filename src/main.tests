@@ -537,14 +537,16 @@ test "a shutdown ends a replay between events, and the subscriber can resume" {
 
 // ## A subscriber that waits for its turns
 
-// Like main, but a reader only gets a turn each second, as it might in a large crowd.
+// Like main, but a reader only gets a turn each second, as it might in a large crowd. TURN_MS sets
+// another wait, and ROOM the number of connections.
 fn main_with_slow_turns() -> u8 {
   {
     options = cli.read<Options>("verdicts")
     tokens = config.tokens_from_env("CHECKERS")
+    limits = listener.Options { ..talk.options, max_connections: Env.get("ROOM")?.to_int() }
     with saved_state.Store = saved_state_disk.open_in(database, "data") {
       database.upkeep().run(() => {
-        tasks.cancel_when(() => run_listeners(options, tokens, talk.options), take_slow_turns)
+        tasks.cancel_when(() => run_listeners(options, tokens, limits), take_slow_turns)
       })
     }
   } catch _ {
@@ -555,7 +557,8 @@ fn main_with_slow_turns() -> u8 {
 }
 
 fn take_slow_turns() {
-  while slots.run_when_free("reads", () => 1, forever, () => tasks.sleep(1s)) is some(:woke) {}
+  pause = Duration.from_ms(Env.get("TURN_MS")?.to_int() else 1000)
+  while slots.run_when_free("reads", () => 1, forever, () => tasks.sleep(pause)) is some(:woke) {}
 }
 
 fn follow_tides(connection: Str, cursor: Str = "") -> List<Text> {
@@ -631,6 +634,52 @@ test "a tombstone that fills a batch is sent or left out together with its repla
     wait(5s)
     expect ids(lines + receive("news"))[1..] == [second, tombstone]
     expect field(lines[0], "withdraws") == first
+  })
+}
+
+// ## A long search
+
+// There's one seat, and a reader waits `turn` for each batch.
+fn with_one_seat(turn: Duration, scene: fn()) {
+  settings = client.settings + ["ROOM=2", "TURN_MS={turn.ms()}"]
+  scenarios.run(main_with_slow_turns, settings: settings, () => {
+    sign_in("ann", "ann")
+    scene()
+  })
+}
+
+fn has_a_free_seat() -> Bool {
+  lines = subscribe("latecomer")
+  close("latecomer")
+  kinds(lines) != ["full"]
+}
+
+test "a subscriber that leaves during a search gives up its place" {
+  with_one_seat(1s, () => {
+    publish_batches(20)
+    close("ann")
+    searcher = client.open([client.selecting(`"topics":["rare"]`)])
+    wait(1s)
+    expect not has_a_free_seat()
+
+    if each(false, true) { Net.reset_on_close(searcher) }
+    Net.close(searcher)
+    wait(14s)
+    expect has_a_free_seat()
+  })
+}
+
+test "a search says how far it has come after each 5 seconds of silence" {
+  with_one_seat(900ms, () => {
+    publish_batches(13)
+    id = List.filled_by(13, i => field(ask("ann", look_up("large-{i}")), "id"))
+    expect follow_tides("news") == []
+    wait(12s)
+    expect receive("news") == [
+      `{"type":"searching","cursor":"ID"}`.replace("ID", id[4]),
+      `{"type":"searching","cursor":"ID"}`.replace("ID", id[10]),
+      `{"type":"caught_up","cursor":"ID"}`.replace("ID", id[12]),
+    ]
   })
 }
 

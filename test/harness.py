@@ -43,7 +43,7 @@ def start_server(**options):
 def running(**options):
     server = start_server(**options)
     try:
-        yield
+        yield server
     finally:
         server.kill()
         server.wait()
