@@ -49,6 +49,24 @@ pub fn send_all(requests: [Text], port: net.Port = 8090) -> List<Text> {
   whole_lines(received)
 }
 
+pub data TimedLine { line: Text, silence: Duration }
+
+// Reads for this long, or until the server closes the connection, and notes the wait for each line.
+pub fn timed_lines(socket: net.Conn, time: Duration) -> List<TimedLine> {
+  var heard = List<TimedLine>(), unfinished = List<u8>(), last_heard = Clock.monotonic()
+  tasks.limit_waits(time, () => {
+    while Net.read(socket, edit unfinished, 65_536) is :ok(_) {
+      for line in whole_lines(unfinished) {
+        unfinished.remove_range(0, line.size + 1)
+        heard.push(TimedLine { line, silence: Clock.monotonic() - last_heard })
+        last_heard = Clock.monotonic()
+      }
+    }
+  })
+
+  heard
+}
+
 // Sends a request, and returns its reply, which is empty if there wasn't one.
 pub fn ask(connection: Str, request: Str) -> Text {
   exchange(connection, "{request}\n", 10s).join("\n")
@@ -72,7 +90,9 @@ pub fn selecting(selection: Str, cursor: Str = "") -> Text {
   subscription(cursor).replace("}", ",{selection}}")
 }
 
-pub fn events(lines: [Text]) -> List<Text> { lines.filter(line => kind(line) != "caught_up") }
+pub fn events(lines: [Text]) -> List<Text> {
+  lines.filter(line => kind(line) is not "caught_up" | "searching")
+}
 
 pub fn ids(lines: [Text]) -> List<Text> { events(lines).map(line => field(line, "id")) }
 

@@ -566,9 +566,11 @@ fn follow_tides(connection: Str, cursor: Str = "") -> List<Text> {
   client.exchange(connection, "{request}\n", 1s)
 }
 
-// Each of these verdicts fills a batch.
+// This verdict fills a batch.
+fn large_verdict(number: Int) -> Text { publish("large-{number}", "x".repeat(33_000)) }
+
 fn publish_batches(count: Int) {
-  for i in 0..count { _ = accept("ann", publish("large-{i}", "x".repeat(33_000))) }
+  for i in 0..count { _ = accept("ann", large_verdict(i)) }
 }
 
 test "a selection that falls behind a busy feed still gets heartbeats, which skip nothing" {
@@ -680,6 +682,97 @@ test "a search says how far it has come after each 5 seconds of silence" {
       `{"type":"searching","cursor":"ID"}`.replace("ID", id[10]),
       `{"type":"caught_up","cursor":"ID"}`.replace("ID", id[12]),
     ]
+  })
+}
+
+data Reader { has_selection: Bool, skips_withdrawn: Bool, sends_more: Bool }
+
+// `sends_more` begins another request, and the listener then holds back what the server sends.
+fn Reader.open(self, cursor: Str = "") -> net.Conn {
+  topics = if @has_selection { `["rare"]` } else { "null" }
+  request = client.selecting("\"topics\":{topics},\"skip_withdrawn\":{@skips_withdrawn}", cursor)
+  client.open([if @sends_more { "{request}\n\{" } else { request }])
+}
+
+fn each_reader() -> Reader {
+  Reader {
+    has_selection: each(true, false),
+    skips_withdrawn: each(false, true),
+    sends_more: each(false, true),
+  }
+}
+
+test "whenever and however a subscriber goes, its place is free within 15 seconds" {
+  (reader, is_reset, is_live) = (each_reader(), each(false, true), each(false, true))
+  (turn, stay) = each((2s, 1ms), (2s, 17s), (4s, 6s))
+  with_one_seat(turn, () => {
+    // It either replays these verdicts, or has caught up and then falls behind them.
+    early = if is_live { some(reader.open()) } else { none }
+    wait(1s)
+    for i in 0..18 { _ = accept("ann", retract(accept("ann", large_verdict(i)))) }
+    close("ann")
+    socket = early else reader.open()
+
+    _ = client.timed_lines(socket, stay)
+    if is_reset { Net.reset_on_close(socket) }
+    Net.close(socket)
+    wait(14_900ms)
+    expect has_a_free_seat()
+  })
+}
+
+// A change that fills a batch, and what then becomes of its verdict.
+data Filler { is_rare: Bool, fate: Fate }
+type Fate = stands | is_retracted | is_corrected
+type Fillers = List<Filler> where it.size <= 10
+
+fn save_fillers(fillers: [Filler]) {
+  for i, filler in fillers {
+    topics = if filler.is_rare { `["rare"]` } else { "[]" }
+    id = accept("ann", client.with_topics(large_verdict(i), topics))
+    match filler.fate {
+      :stands => {}
+      :is_retracted => _ = accept("ann", retract(id))
+      :is_corrected => _ = accept("ann", correct(id, "true"))
+    }
+  }
+}
+
+fn position(id: Str) -> Int { id.cut('-').0.to_int() else 0 }
+
+test "however slow a search is, it's never silent for over 5 seconds, and its cursors skip nothing" (
+  fillers: Fillers,
+  has_cursor: Bool,
+  is_half_closed: Bool,
+) {
+  (reader, turn) = (each_reader(), each(1700ms, 12s))
+  with_one_seat(turn, () => {
+    first = accept("ann", publish("first", "false"))
+    save_fillers(fillers)
+    cursor = if has_cursor { first } else { "" }
+    socket = reader.open(cursor)
+    if is_half_closed { Net.shutdown(socket) }
+    heard = client.timed_lines(socket, turn * (fillers.size + 3) + 20s)
+
+    lines = heard.map(it => it.line)
+    end = kinds(lines).find("caught_up") else panic("the replay should end")
+    expect not kinds(lines[end..]).has("searching")
+    if not reader.has_selection and not reader.skips_withdrawn {
+      expect not kinds(lines).has("searching")
+      return
+    }
+
+    var reached = position(cursor)
+    for at, it in heard[..=end] {
+      expect it.silence <= 5010ms
+      if kind(it.line) == "searching" {
+        expect it.silence >= 4990ms and position(field(it.line, "cursor")) >= reached
+        reached = position(field(it.line, "cursor"))
+        expect ids(lines[at..end]).all(id => position(id) > reached)
+      } else if at < end {
+        reached = position(field(it.line, "id"))
+      }
+    }
   })
 }
 
