@@ -8,8 +8,8 @@
 ## Rules that must always hold
 1. When I resume from my cursor, I get every later event once, in the order that everyone gets them,
    even after a restart. If the server can't do that, it refuses my cursor. With a selection, I get
-   just the selected ones, live or replayed, and resuming from a `caught_up` cursor skips none.
-   With `skip_withdrawn`, my replay leaves some of those out, as rules 10 to 12 say.
+   just the selected ones, live or replayed, and resuming from a `caught_up` or `searching` cursor
+   skips none. With `skip_withdrawn`, my replay leaves some of those out, as rules 10 to 12 say.
 2. I'm told that a verdict is withdrawn before I'm given another on the same claim, wherever my
    connection drops.
 3. My correction or retraction is accepted only if the verdict that I named is still current, so
@@ -31,6 +31,7 @@
     left out.
 12. Rules 2 and 8 hold with it too. So a tombstone is only left out along with its verdict, and
     never if that verdict is at or before my cursor, since I may be showing it.
+13. A subscriber that has gone doesn't keep me out for more than 15 seconds.
 
 ## Other rules that a user would notice
 - Newsrooms don't sign in. So strangers can take all the room that there is for subscribers, and a
@@ -44,6 +45,8 @@
 - A tombstone and its replacement have the same `by` and `at`. `at` is the server's clock, which may
   be set back, so only positions give the order.
 - A subscriber that closes its sending side gets the events up to `caught_up`, and is then closed.
+  If it has had one and then falls behind a busy feed, 5 seconds of silence bring the next, since
+  only a write shows whether it has gone.
 - The fact-checkers' address, if there is one, has a 32nd of the connections that fit, and the public
   one has the rest. Neither can use the other's.
 - A 32nd of the public address's connections are kept for fact-checkers too. Once the rest are taken,
@@ -53,7 +56,9 @@
   selection passes over count toward its batch. At most 4 reads are under way at once.
 - A selection's replay covers what was saved when it subscribed, and no `caught_up` comes before its
   end, however long the search takes. After that, 15 seconds of silence bring one even if there are
-  events still to be passed over. Its cursor says how far the search has come.
+  events still to be passed over. Its cursor says how far the search has come. A `searching` line
+  doesn't put that off, and is sent even while the subscriber waits for its turn, or for its cursor
+  to be checked.
 - With `skip_withdrawn`, `caught_up` is timed in that way too, and what's left out counts as passed
   over. What may be left out is settled when the request is read, before any wait for a turn.
 - A request has 30 seconds to arrive once it has begun, and a shutdown waits 4 seconds at most.

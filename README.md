@@ -87,7 +87,8 @@ effect twice. If it's then refused, `look_up` shows where the claim stands.
 whenever you've been sent everything, and every 15 seconds while nothing happens. Handle only whole
 lines, and when the connection ends, subscribe again with your cursor. A slow reader falls
 behind. It's disconnected if events are waiting and its system reports no progress for a minute,
-which can happen to one that reads less than about 6 KB a second.
+which can happen to one that reads less than about 6 KB a second. One that closes or resets its
+connection gives up its place within 15 seconds.
 
 **An error** is `{"type":"error","code":…,"message":…}`. Any error ends a subscription.
 
@@ -121,8 +122,13 @@ a verdict that you never had.
 With a selection, `caught_up` has a `cursor`, unless the history is empty. That's the newest event
 that was sent or passed over, so save it as you would an event's id. `caught_up` comes after the
 replay, after live events, and otherwise every 15 seconds, even if a busy feed has left events still
-to be passed over. The replay reads all the history after your cursor, and is silent while it finds
-nothing. Searching 50,000 verdicts takes about 0.3 seconds for each subscriber that's doing so.
+to be passed over.
+
+The replay reads all the history after your cursor. Searching 50,000 verdicts takes up to about 0.3
+seconds for each subscriber that's doing so. Until the first `caught_up`, each 5 seconds of silence
+bring `{"type":"searching","cursor":ID}`. Save that `cursor` too, since it's just what `caught_up`'s
+would be. It's left out if you gave none and nothing has been passed over yet. `searching` doesn't
+mean that you're up to date.
 
 **To change your selection,** close your connection and subscribe again. Any event's id is a valid
 cursor, but the server remembers no selection, and a new one only applies after that cursor. So:
@@ -148,8 +154,8 @@ and anything else but `true` gets `bad_request`.
 - Events that are saved after you subscribed are never left out.
 - The events that you get are unchanged, and in order. A tombstone may name a verdict that you never
   had, and there's then nothing to take down.
-- `caught_up` has a `cursor`, and is timed, as it is with a selection. What's left out counts as
-  passed over.
+- `searching` and `caught_up` have a `cursor`, and are timed, as they are with a selection. What's
+  left out counts as passed over.
 
 ## What's proved
 **The saved history.** These hold after every change, even a kind of change that's added later:
@@ -187,7 +193,7 @@ and anything else but `true` gets `bad_request`.
 
 **The feed.** These rules say that a subscriber is sent nothing wrong, and that nothing is missing
 from what it's been sent so far. That the feed starts and keeps going, wakes at once for a new event,
-and sends `caught_up` on time and no more often, is only tested.
+and sends `searching` and `caught_up` on time and no more often, is only tested.
 - Unless the read fails, a cursor passes its check exactly when the history has an event with that
   id. If it doesn't pass, no event is sent. That `unknown_cursor` is sent then, and only then, is only
   tested.
@@ -202,7 +208,9 @@ and sends `caught_up` on time and no more often, is only tested.
   - the tombstone before a replacement that's sent
   - the tombstone of a verdict that was sent, or that's at or before the cursor
   - anything that's saved after the subscription began.
-- A `caught_up` cursor is the last event that was sent or passed over, or else the subscriber's own.
+- A `caught_up` or `searching` cursor is the last event that was sent or passed over, or else the
+  subscriber's own. So the rules above hold up to it, and a subscriber that resumes from it gets the rest.
+- `searching` only comes with a selection or `skip_withdrawn`, and never after a `caught_up`.
 - `caught_up` never comes before the end of the replay. Without a selection or `skip_withdrawn`, it
   only comes when the subscriber has been sent all that's saved. With either, it may also come while
   newer events are being passed over.
@@ -232,6 +240,8 @@ source, and once more that a change leaves the old events alone.
   or live event.
 - A fact-checker gets in on their own address past a crowd on the public one, and on the public one
   when it's full of subscribers who stay, or busy with hundreds of replays.
+- A subscriber that has gone gives up its place and its search within 15 seconds. Outside a search,
+  that takes up to two turns at reading, so it's tested with waits of up to 4 seconds for each.
 - The time limits, shutdown, and the limit on wrong tokens.
 - A token isn't saved or logged, and a refusal doesn't depend on the real tokens. How long a refusal
   takes isn't tested.
@@ -243,4 +253,5 @@ In src/, **history.stet** has the saved tables and the rules for changing them, 
 answers requests, **feed.stet** serves a subscriber, and **access.stet** checks tokens.
 **seats.stet** keeps room for fact-checkers, and **reads.stet** makes readers take turns.
 **main.stet** opens the addresses. The tests there run the real main on a simulated network and
-disk, and test/load.py runs the built server.
+disk, and the scripts in test/ run the built server. Those in slow/ take minutes, so run them by hand,
+in an empty folder, with the program's path in `PROGRAM` and a free port in `PORT`.

@@ -2,11 +2,12 @@
 // old and new events are read in the same way. So nothing can slip between the replay and the live
 // events, and a slow reader has no queue to fill and no lock to hold.
 import error
+import tasks
 import server/listener
 import server/saved_state
 import ./events { Entry, EventId }
 import ./history { History, database }
-import ./protocol { CaughtUp, Message, Problem }
+import ./protocol { Message, Problem, Progress }
 import ./reads
 import ./selection { Filter, Replay, Selection }
 
@@ -16,6 +17,11 @@ const batch_weight = 32 << 10
 
 // `caught_up` is repeated this often, so that a subscriber can tell a quiet feed from a dead one.
 const heartbeat_interval = 15s
+
+// Only a write can tell a subscriber that has gone from one that has just closed its sending side.
+// So one that may have gone is sent a line after this much silence, which leaves time to notice a
+// reset, and free its place, within 15 seconds.
+const probe_interval = 5s
 
 pub fn follow(
   edit connection: listener.Connection,
@@ -48,7 +54,7 @@ pub fn follow(
 // If the server ends the subscription, this returns the message that says why.
 fn stream(edit connection: listener.Connection, cursor: EventId?, filter: Filter) -> Message {
   // Each batch starts where the one before it ended, and the first starts at the cursor.
-  claim before send_batch(_, reached, used) {
+  claim before send_batch(_, _, reached, used) {
     has_reached(cursor, reached) and identical(used, filter)
   }
 
@@ -69,50 +75,104 @@ fn stream(edit connection: listener.Connection, cursor: EventId?, filter: Filter
       or (not filter.is_whole_feed() and last send_batch returned batch and batch.lines.is_empty())
   }
 
+  // `searching` is only for a filter, and never follows `caught_up`. Until the first batch, it has
+  // the subscriber's own cursor.
+  claim before send_searching(_, _) { not filter.is_whole_feed() and send_caught_up never called }
+  claim before send_searching(_, shown) { send_batch called or shown == cursor }
+
   // Nothing else is sent, apart from the error at the end.
   claim never uses network.io except [
     send_batch,
     send_caught_up,
+    send_searching,
+    Net.peek,
     listener.Connection.wait_for_input_or,
   ]
   claim if succeeds { result is :error(_) }
   claim if succeeds { result.is_error(:unknown_cursor) == is_known returned false }
 
-  if not is_known(cursor) { return protocol.problem(:unknown_cursor) }
+  // A filter's search says how far it has come, until the first `caught_up`.
+  var searching_due = if filter.is_whole_feed() { none } else { some(next_searching()) }
+  if not keep_in_touch(edit connection, edit searching_due, cursor, () => is_known(cursor)) {
+    return protocol.problem(:unknown_cursor)
+  }
 
   // `reached` is the newest event that was sent or passed over.
-  var reached = cursor, owes_caught_up = true, heartbeat_due = next_heartbeat()
+  var reached = cursor, owes_caught_up = true
+  var quiet_since = Clock.monotonic(), max_quiet = heartbeat_interval
   replay_end = database.state().last
   loop {
     while position_of(reached) < database.state().last {
       invariant has_reached(cursor, reached)
+      invariant searching_due is none
+        or (not filter.is_whole_feed() and send_caught_up never called)
 
       if listener.is_draining() { return protocol.problem(:shutting_down) }
-      batch = send_batch(edit connection, reached, filter)
+      match Net.peek(connection.socket) {
+        :broken => fail listener.EndReason.aborted
+        // That may be a close. Once `searching` has stopped, `caught_up` has to be the probe.
+        :has_input => if searching_due is none { max_quiet = probe_interval }
+        :quiet => {}
+      }
+
+      batch = send_batch(edit connection, edit searching_due, reached, filter)
       reached = batch.end
       if filter.is_whole_feed() or not batch.lines.is_empty() {
         owes_caught_up = true
-        heartbeat_due = next_heartbeat()
-      } else if position_of(reached) >= replay_end and Clock.monotonic() >= heartbeat_due {
+        quiet_since = Clock.monotonic()
+        if searching_due is not none { searching_due = next_searching() }
+      } else if position_of(reached) >= replay_end and has_passed(quiet_since + max_quiet) {
         break  // Events may be saved faster than they can be passed over.
       }
     }
 
-    if owes_caught_up or Clock.monotonic() >= heartbeat_due {
+    if owes_caught_up or has_passed(quiet_since + max_quiet) {
       send_caught_up(edit connection, reached, filter)
       owes_caught_up = false
-      heartbeat_due = next_heartbeat()
+      quiet_since = Clock.monotonic()
+      searching_due = none
     }
 
     news = database.watch(history => history.last > position_of(reached))
-    timeout = heartbeat_due - Clock.monotonic()
+    timeout = quiet_since + max_quiet - Clock.monotonic()
     if connection.wait_for_input_or(news.key, timeout, () => news.is_due()) is :input {
       return :error(Problem { code: :bad_request, message: "a subscriber can't send requests" })
     }
   }
 }
 
-fn next_heartbeat() -> MonotonicTime { Clock.monotonic() + heartbeat_interval }
+fn next_searching() -> MonotonicTime { Clock.monotonic() + probe_interval }
+
+fn has_passed(time: MonotonicTime) -> Bool { Clock.monotonic() >= time }
+
+// Runs `read`, and meanwhile sends `searching` whenever it's due. In a crowd, one wait for a turn
+// can outlast that. The read has its own task, so that a send which stalls holds nobody's turn.
+inline fn keep_in_touch<T: Owned>(
+  edit connection: listener.Connection,
+  edit searching_due: MonotonicTime?,
+  reached: EventId?,
+  read: concurrent fn() -> T fails error.Error,
+) -> T {
+  edit due = searching_due else return read()
+  read_ended = tasks.Notify.new()
+  (_, found) = read_ended.watch(watch => {
+    tasks.all(
+      () => {
+        while watch.wait(due - Clock.monotonic()) is :timed_out {
+          send_searching(edit connection, reached)
+          due = next_searching()
+        }
+      },
+      () => {
+        value = read()
+        read_ended.wake_all()
+        value
+      },
+    )
+  })
+
+  found
+}
 
 fn position_of(cursor: EventId?) -> Int {
   // The feed's claims call this too, so they wouldn't notice if it were wrong.
@@ -147,26 +207,41 @@ fn is_known(cursor: EventId?) -> Bool {
 }
 
 // Goes through the next events after `cursor`, and sends those that pass the filter.
-fn send_batch(edit connection: listener.Connection, cursor: EventId?, filter: Filter) -> Batch {
-  // The connection is given that batch's lines, once, and a failure isn't hidden.
-  claim before listener.Connection.send(_, bytes) {
-    last read_batch(cursor, filter) returned batch and bytes == batch.lines.bytes
+fn send_batch(
+  edit connection: listener.Connection,
+  edit searching_due: MonotonicTime?,
+  cursor: EventId?,
+  filter: Filter,
+) -> Batch {
+  // That batch is sent, once, and a failure isn't hidden.
+  claim before send_events(_, sent) {
+    any read_batch(from, used) returned batch {
+      from == cursor and identical(used, filter) and sent == batch
+    }
   }
 
-  claim listener.Connection.send.calls.size <= 1
-  claim if succeeds {
-    listener.Connection.send returned _
-      and last read_batch(cursor, filter) returned batch
-      and result == batch
-  }
-
+  claim send_events.calls.size <= 1
+  claim if succeeds { send_events(_, result) returned _ }
   claim read_batch.calls.size == 1
-  claim never uses network.io except [listener.Connection.send]
 
-  batch = read_batch(cursor, filter)
-  connection.send(batch.lines)
-  connection.mark_idle()
+  // Any `searching` comes before it, with the cursor that it starts from.
+  claim before send_searching(_, shown) { shown == cursor and send_events never called }
+  claim if old searching_due is none { send_searching never called and searching_due is none }
+  claim never uses network.io except [send_events, send_searching]
+
+  batch =
+    keep_in_touch(edit connection, edit searching_due, cursor, () => read_batch(cursor, filter))
+  send_events(edit connection, batch)
   batch
+}
+
+fn send_events(edit connection: listener.Connection, batch: Batch) {
+  claim before listener.Connection.send(_, bytes) { bytes == batch.lines.bytes }
+  claim listener.Connection.send.calls.size <= 1
+  claim if succeeds { listener.Connection.send returned _ }
+  claim never uses network.io except [listener.Connection.send, listener.Connection.flush]
+
+  send_now(edit connection, batch.lines)
 }
 
 // A batch may wait a long time for its subscriber, so it has just the text of its events. An event
@@ -213,10 +288,24 @@ fn send_caught_up(edit connection: listener.Connection, reached: EventId?, filte
   claim before listener.Connection.send(_, bytes) {
     has_cursor = filter.selection is :only(_, _) or filter.skips_withdrawn_in is not none
     shown = if has_cursor { reached } else { none }
-    bytes == Message.caught_up(CaughtUp { cursor: shown }).line().bytes
+    bytes == Message.caught_up(Progress { cursor: shown }).line().bytes
   }
 
   cursor = if filter.is_whole_feed() { none } else { reached }
-  connection.send(Message.caught_up(CaughtUp { cursor }).line())
+  send_now(edit connection, Message.caught_up(Progress { cursor }).line())
+}
+
+fn send_searching(edit connection: listener.Connection, reached: EventId?) {
+  claim before listener.Connection.send(_, bytes) {
+    bytes == Message.searching(Progress { cursor: reached }).line().bytes
+  }
+
+  send_now(edit connection, Message.searching(Progress { cursor: reached }).line())
+}
+
+// The listener would hold these lines back if the subscriber had sent more than its request.
+fn send_now(edit connection: listener.Connection, lines: Str) {
+  connection.send(lines)
+  connection.flush()
   connection.mark_idle()
 }

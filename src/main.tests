@@ -585,7 +585,8 @@ test "a selection that falls behind a busy feed still gets heartbeats, which ski
     expect kind(heartbeat) == "caught_up"
     expect 14_900 <= scenarios.checkpoint().at - since.at <= 16_100
     _ = follow_tides("resumed", field(heartbeat, "cursor"))
-    for name in ["news", "resumed"] { expect ids(client.exchange(name, "", 14s)) == [tides] }
+    wait(13s)
+    for name in ["news", "resumed"] { expect ids(receive(name)) == [tides] }
   })
 }
 
@@ -595,13 +596,14 @@ test "no heartbeat comes before the end of a long replay" {
     publish_batches(20)
     _ = accept("ann", publish("tides", "true"))
     expect follow_tides("news") == []
-    expect client.kinds(client.exchange("news", "", 30s)) == ["verdict", "caught_up"]
+    wait(29s)
+    expect kinds(receive("news")) == List<Text>.filled(4, "searching") + ["verdict", "caught_up"]
   })
 }
 
 const skip = `"skip_withdrawn":true`
 
-test "a replay that leaves everything out is silent until its end" {
+test "a replay that leaves everything out only says that it's searching until its end" {
   scenarios.run(main_with_slow_turns, settings: client.settings, () => {
     client.sign_in("ann", "ann")
     for i in 0..20 {
@@ -610,8 +612,10 @@ test "a replay that leaves everything out is silent until its end" {
 
     last = accept("ann", retract(accept("ann", publish("tides", "true"))))
     expect client.follow("news", skip) == []
-    lines = client.exchange("news", "", 30s)
-    expect kinds(lines) == ["caught_up"] and field(lines[0], "cursor") == last
+    wait(29s)
+    lines = receive("news")
+    expect kinds(lines) == List<Text>.filled(4, "searching") + ["caught_up"]
+    expect field(lines[4], "cursor") == last
   })
 }
 
@@ -682,6 +686,24 @@ test "a search says how far it has come after each 5 seconds of silence" {
       `{"type":"searching","cursor":"ID"}`.replace("ID", id[10]),
       `{"type":"caught_up","cursor":"ID"}`.replace("ID", id[12]),
     ]
+  })
+}
+
+test "searching doesn't put off the first caught_up, even if the sending side is closed" {
+  with_one_seat(900ms, () => {
+    publish_batches(3)
+    socket = client.open([client.selecting(`"topics":["rare"]`)])
+    if each(false, true) { Net.shutdown(socket) }
+    (heard, _) = tasks.all(
+      () => client.timed_lines(socket, 19s),
+      () => {
+        wait(1s)
+        for i in 3..30 { _ = accept("ann", large_verdict(i)) }
+      },
+    )
+
+    expect kinds(heard.map(it => it.line))[..3] == ["searching", "searching", "searching"]
+    expect kind(heard[3].line) == "caught_up" and heard[3].silence < 1s
   })
 }
 

@@ -75,14 +75,15 @@ pub type Message =
   | accepted(Accepted)
   | verdict(VerdictEvent)
   | tombstone(TombstoneEvent)
-  | caught_up(CaughtUp)
+  | searching(Progress)
+  | caught_up(Progress)
   | error(Problem)
 
 pub Message is Json { tag = :member("type") }
 
 pub data SignedIn { name: Text }
 pub data Accepted { id: EventId }
-pub data CaughtUp { cursor: EventId? }
+pub data Progress { cursor: EventId? }
 
 pub data VerdictEvent {
   id: EventId,

@@ -149,6 +149,18 @@ test "a verdict that has lost its topics only goes to those who follow its claim
   })
 }
 
+test "a short replay has no searching line, and nor does the quiet after it" {
+  with_server(() => {
+    _ = accept("ann", with_topics(publish("flu", "false"), `["health"]`))
+    _ = accept("ann", publish("rent", "false"))
+    expect outline(follow("desk", health)) == "1 [2]"
+    expect subscribe("news") == whole_feed() + [`{"type":"caught_up"}`]
+    wait(20s)
+    expect outline(receive("desk")) == "[2]"
+    expect receive("news") == [`{"type":"caught_up"}`]
+  })
+}
+
 test "caught_up has no cursor while the history is empty" {
   with_server(() => { expect follow("news", health) == [`{"type":"caught_up"}`] })
 }

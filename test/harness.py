@@ -65,10 +65,16 @@ class Client:
         self.send(request)
         return self.receive()
 
+    def after_search(self):
+        """The next message that isn't `searching`."""
+        while (message := self.receive())["type"] == "searching":
+            pass
+        return message
+
     def events(self, count):
         messages = []
         while len(messages) < count:
-            message = self.receive()
+            message = self.after_search()
             if message["type"] != "caught_up":
                 messages.append(message)
         return messages

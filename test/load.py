@@ -265,7 +265,7 @@ def check_rare_topic():
         assert time.monotonic() - began < 1
 
         for client in searchers:
-            assert client.receive()["id"] == last
+            assert client.after_search()["id"] == last
             assert client.receive() == {"type": "caught_up", "cursor": newest}
 
         # Nor do ten times as many keep a fact-checker waiting who connects right behind them.
