@@ -743,6 +743,18 @@ test "whenever and however a subscriber goes, its place is free within 15 second
   })
 }
 
+test "a subscriber that goes while its earlier look-ups wait for turns gives up its place too" {
+  with_one_seat(each(100ms, 4s), () => {
+    close("ann")
+    socket = client.open(List.filled(300, look_up("crime")) + [client.subscription("")])
+    _ = client.timed_lines(socket, each(1ms, 6s))
+    if each(false, true) { Net.reset_on_close(socket) }
+    Net.close(socket)
+    wait(14_900ms)
+    expect has_a_free_seat()
+  })
+}
+
 // A change that fills a batch, and what then becomes of its verdict.
 data Filler { is_rare: Bool, fate: Fate }
 type Fate = stands | is_retracted | is_corrected
