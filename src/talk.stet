@@ -27,6 +27,10 @@ pub const options: listener.Options = listener.Options {
   queues_new_callers: false,
 }
 
+// The listener holds replies back while more requests are waiting, and each look-up may wait long
+// for its turn. Only a write would show that their client has gone.
+const max_held_time = 1s
+
 // Who an address is for.
 pub type Audience = anyone | checkers
 
@@ -77,6 +81,7 @@ pub fn handle_connection(
 
   var checker: Checker? = none, seat: Seat? = none
   var cursor: EventId? = none, selection = Selection.everything, skips_withdrawn = false
+  var flush_due = Clock.monotonic() + max_held_time
   loop {
     connection.mark_idle()  // A shutdown doesn't wait for a connection that is between requests.
 
@@ -109,7 +114,14 @@ pub fn handle_connection(
         })
         :retract(it) =>
           save(checker, (history, stamp) => { history.retract(it.withdraws, it.reason, stamp) })
-        :look_up(it) => look_up(it.claim_id)
+        :look_up(it) => {
+          if Clock.monotonic() >= flush_due {
+            connection.flush()
+            flush_due = Clock.monotonic() + max_held_time
+          }
+
+          look_up(it.claim_id)
+        }
         :subscribe(it) => {
           cursor = it.cursor
           skips_withdrawn = it.skip_withdrawn else false
