@@ -55,3 +55,30 @@ test "a topic has 1 to 32 small letters, digits and dashes" {
       == if is_allowed { "nothing" } else { refusal }
   }
 }
+
+// A batch is cut by weight, and a stalled subscriber holds its lines. Each text is repeated, so
+// that a miscounted character stands out from the names of the fields.
+test "an event's line is never much longer than its weight" (
+  position: events.Position,
+  event: Event,
+  text: Text,
+  byte: u8,
+) {
+  long = "a{text}{Char(byte)}".repeat(200)
+  verdict = Verdict { statement: "s", rating: "r", sources: ["s"] }
+  body: Body = each(
+    event.body,
+    :verdict(Verdict { ..verdict, statement: long }, none),
+    :verdict(Verdict { ..verdict, rating: long }, none),
+    :verdict(Verdict { ..verdict, explanation: long }, none),
+    :verdict(Verdict { ..verdict, sources: ["s", long] }, none),
+    :tombstone(Tombstone {
+      withdraws: EventId { position, tag: 0 },
+      reason: long,
+      replaced_by: none,
+    }),
+  )
+
+  entry = Entry { position, event: Event { ..event, body } }
+  expect event_message(entry).line().size <= entry.event.weight() + 128
+}
