@@ -25,10 +25,10 @@ the feed:
 - Stop the server before you copy its folder. A copy made while it's being written may not start.
 - Once a verdict has topics, a build from before topics won't start on that folder.
 - Stalled subscribers with the largest selections can safely take **half** of the connections that
-  fit in memory. That's one for each MB of the limit (`STET_MEMORY`), if it's at least 64 MB. The
-  server allows 256 KB for each connection, whatever it selects, but one of these takes about 315 KB,
-  or 380 KB on verdicts that are all control characters. With more of them, any reader may be
-  disconnected for want of memory, and has to resume.
+  fit in memory, even if stalled subscribers to the whole feed have all the other places. That's one
+  for each MB of the limit (`STET_MEMORY`), if it's at least 64 MB. The server allows 256 KB for each
+  connection, but one of these takes up to about 300 KB, and one without a selection 125 KB. With more
+  of them, any reader may be disconnected for want of memory, and has to resume.
 
 ### An address for fact-checkers
 With only one address, a crowd can still get a fact-checker's sign-in refused with `full`, since a
@@ -234,8 +234,7 @@ source, and once more that a change leaves the old events alone.
   there each time, and can't go past it until the folder is restored.
 - After a restore from a copy of the stopped server's folder, the lost events' cursors are refused.
 - A slow or stalled client holds up nobody, and a server that's full of them has memory enough,
-  within the limit on the largest selections above. With only 32 MB, verdicts that are all control
-  characters can cost a few of a full server's readers their connections even without selections.
+  within the limit on the largest selections above.
 - Searches for a rare topic, and replays that skip withdrawn verdicts, hold up no sign-in, correction
   or live event.
 - A fact-checker gets in on their own address past a crowd on the public one, and on the public one

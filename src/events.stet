@@ -96,18 +96,30 @@ pub fn Event.replacement(self) -> EventId? {
   if @body is :tombstone(tombstone) { tombstone.replaced_by } else { none }
 }
 
-// Roughly how many bytes the event takes, in memory or on the wire.
+// Roughly how many bytes the event takes, in memory or on the wire, whichever is more.
 pub fn Event.weight(self) -> Int {
   body_weight = match @body {
     :verdict(verdict, _) => verdict.weight()
-    :tombstone(tombstone) => tombstone.reason.size
+    :tombstone(tombstone) => weight_of(tombstone.reason)
   }
 
-  128 + @claim_id.size + @stamp.by.size + body_weight + @topics.sum(topic => topic.size + 32)
+  128
+    + weight_of(@claim_id)
+    + weight_of(@stamp.by)
+    + body_weight
+    + @topics.sum(topic => topic.size + 32)
 }
 
 fn Verdict.weight(self) -> Int {
-  @statement.size + @rating.size + @explanation.size + @sources.sum(source => source.size + 32)
+  weight_of(@statement)
+    + weight_of(@rating)
+    + weight_of(@explanation)
+    + @sources.sum(source => weight_of(source) + 32)
+}
+
+// A byte that JSON escapes is sent as up to six.
+fn weight_of(text: Str) -> Int {
+  text.size + 5 * text.bytes.count(byte => byte is 0..32 | '"' | '\\')
 }
 
 // An event, and its place in the history.

@@ -350,12 +350,12 @@ def check_stalled_crowd(shape):
 
 def check_stalled_selections():
     """README.md's limit: half of the connections may be stalled subscribers with the largest
-    selections. These verdicts make the longest batch, since three of them just fail to fill one."""
-    longest = {**verdict(), "explanation": "\x01" * 10_600}
+    selections. They hold up no other subscriber."""
+    escaped = {**verdict(), "explanation": "\x01" * 10_600}
     claims = [f"{i}" for i in range(100)]
     with running(data="selections"):
         ann = editor()
-        ids = [ann.ask({**publish(claim), "verdict": longest})["id"] for claim in claims]
+        ids = [ann.ask({**publish(claim), "verdict": escaped})["id"] for claim in claims]
 
     with running(data="selections", settings={"STET_MEMORY": "64M"}):  # room for 128 connections
         crowd = [Client(largest_selection(claims, skip_withdrawn=True)) for _ in range(64)]
