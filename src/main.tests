@@ -95,6 +95,35 @@ test "a source with anything visible in it is kept exactly as it was sent" {
   })
 }
 
+test "a null explanation or reason is the same as none" {
+  with_server(() => {
+    first =
+      accept("ann", publish("crime", "false").replace(`"explanation":""`, `"explanation":null`))
+    second = accept("ann", correct(first, "true").replace(`"new figures"`, "null"))
+    _ = accept("ann", retract(second).replace(`"bad source"`, "null"))
+
+    lines = events(subscribe("news"))
+    expect kinds(lines) == ["verdict", "tombstone", "verdict", "tombstone"]
+    expect lines[0].contains(`"explanation":""`)
+    expect lines[1].contains(`"reason":""`) and lines[3].contains(`"reason":""`)
+  })
+}
+
+test "a required field can't be null, and a reason has to be text" {
+  with_server(() => {
+    id = accept("ann", publish("crime", "false"))
+    request = each(
+      publish("taxes", "true").replace(`"true"`, "null"),
+      publish("taxes", "true").replace(`["https://a.test/1"]`, "null"),
+      retract(id).replace("\"{id}\"", "null"),
+      retract(id).replace(`"bad source"`, "5"),
+    )
+
+    expect kind(ask("ann", request)) == "bad_request"
+    expect ids(subscribe("news")) == [id]
+  })
+}
+
 // ## Subscribing
 
 test "a subscriber gets the history, and then live events" {
