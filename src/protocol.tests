@@ -43,6 +43,34 @@ test "a misspelled field is refused" {
   expect complaint("explanation", "explaination").contains("explaination")
 }
 
+// The path to each field of an object, and of the objects inside it.
+fn field_paths(tree: json.Tree) -> List<List<Text>> {
+  :object(fields) = tree else return []
+  var paths = List<List<Text>>()
+  for i, name in fields.names {
+    paths.push([name])
+    for inner in field_paths(fields.values[i]) { paths.push(List<Text>.filled(1, name) + inner) }
+  }
+
+  paths
+}
+
+fn parsed(tree: json.Tree) -> Request? {
+  some(parse(tree.json())) catch _ { none }
+}
+
+// The fields come from the type, so one that's added later is tried too.
+test "in any field of any request, null is the same as leaving it out" (request: Request) {
+  whole = json.parse(json.encode(request)).tree()
+  expect parsed(whole) == request
+  for names in field_paths(whole) {
+    path: List<Str> = names.map(name => name[..])
+    var with_null = copy whole, without = copy whole
+    expect with_null.put_at(path, :null) and without.remove_at(path) is not none
+    expect parsed(with_null) == parsed(without)
+  }
+}
+
 test "a topic has 1 to 32 small letters, digits and dashes" {
   request = client.with_topics(publish("crime", "false"), `["TOPIC"]`)
   refusal = `"topics[0]": must be 1 to 32 characters from a-z, 0-9 and -`
