@@ -50,7 +50,8 @@ strangers can reach the server, or it may fill up, give fact-checkers their own 
 
 ## The protocol
 Each message is one line of JSON, with a `type`. A request has at most 65,536 bytes, and replies come
-in order. `?` marks a field that may be left out.
+in order. `?` marks a field that may be left out, and `null` there is the same as leaving it out. A
+`reason` or an `explanation` that's left out is `""` in the event.
 
 | Request | Fields | Reply |
 |-|-|-|
@@ -74,7 +75,7 @@ in order. `?` marks a field that may be left out.
   exactly as it was sent. Verdicts that were saved before this rule are served as they are.
 - A **topic** has 1 to 32 characters, from `a-z`, `0-9` and `-`. A verdict has up to 8 different ones,
   in the order given. A publish without `topics` has none, even after a retraction. A correction
-  without it keeps the old verdict's, and `[]` means none. `null` is the same as leaving it out.
+  without it keeps the old verdict's, and `[]` means none.
 - An **id**, such as `7-15f69f91`, is an event's position and a random tag. A verdict is named by
   its event's id, and a **cursor** is the id of the last event that you handled.
 

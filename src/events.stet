@@ -37,17 +37,17 @@ pub type VisibleSources = List<VisibleWords> where not it.is_empty(), "needs at 
 pub data NewVerdict {
   statement: VisibleWords,
   rating: VisibleWords,
-  explanation: Text = "",
+  explanation: Text? = none,
   sources: VisibleSources,
 }
 
 pub fn NewVerdict.to_saved(self) -> Verdict {
   claim result.is_filled_in()
   claim result.statement == @statement and result.rating == @rating
-  claim result.explanation == @explanation and result.sources == @sources
+  claim result.explanation == (@explanation else "") and result.sources == @sources
 
   NewVerdict { statement, rating, explanation, sources } = self
-  Verdict { statement, rating, explanation, sources }
+  Verdict { statement, rating, explanation: explanation else "", sources }
 }
 
 pub spec fn Verdict.is_filled_in(self) -> Bool {

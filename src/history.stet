@@ -165,20 +165,21 @@ pub fn History.publish(
 }
 
 // Withdraws a current verdict, and returns the tombstone's id.
-pub fn History.retract(edit self, id: EventId, reason: Str, stamp: Stamp) -> EventId fails Refusal {
+pub fn History.retract(edit self, id: EventId, reason: Text?, stamp: Stamp) -> EventId
+    fails Refusal {
   claim if old @is_valid() { @is_valid() and succeeds == old @stands(id) }
   claim if old @is_valid() and old @has_whole_corrections() { @has_whole_corrections() }
   claim if old @is_ready_for_selections() { @tombstones_have_topics() }
   claim if fails { identical(self, old self) }
   claim if succeeds { @last == old @last + 1 and @withdraws(@last, id.position) }
   claim if succeeds {
-    body = Body.tombstone(Tombstone { withdraws: id, reason, replaced_by: none })
+    body = Body.tombstone(Tombstone { withdraws: id, reason: reason else "", replaced_by: none })
     old @events.row(id.position) is some(Event { claim_id, topics, .. })
       and @ends_with(result, Event { claim_id, stamp, body, topics })
   }
 
   Event { claim_id, topics, .. } = @current_verdict(id)
-  tombstone = Tombstone { withdraws: id, reason, replaced_by: none }
+  tombstone = Tombstone { withdraws: id, reason: reason else "", replaced_by: none }
   @append(Event { claim_id, stamp, body: :tombstone(tombstone), topics })
 }
 
@@ -188,7 +189,7 @@ pub fn History.retract(edit self, id: EventId, reason: Str, stamp: Stamp) -> Eve
 pub fn History.correct(
   edit self,
   id: EventId,
-  reason: Str,
+  reason: Text?,
   verdict: NewVerdict,
   new_topics: Topics?,
   stamp: Stamp,
@@ -205,7 +206,7 @@ pub fn History.correct(
 
   // Both events are on the old verdict's claim, have this change's stamp, and name each other.
   claim if succeeds {
-    body = Body.tombstone(Tombstone { withdraws: id, reason, replaced_by: result })
+    body = Body.tombstone(Tombstone { withdraws: id, reason: reason else "", replaced_by: result })
     new_body = Body.verdict(verdict.to_saved(), id)
     old @events.row(id.position) is some(Event { claim_id, topics: old_topics, .. })
       and @events.row(@last - 1) is some(first)
@@ -222,7 +223,7 @@ pub fn History.correct(
   Event { claim_id, topics: old_topics, .. } = @current_verdict(id)
   topics: List<Topic> = new_topics else old_topics
   replaced_by = EventId { position: @last + 2, tag: stamp.tag }
-  tombstone = Tombstone { withdraws: id, reason, replaced_by }
+  tombstone = Tombstone { withdraws: id, reason: reason else "", replaced_by }
   _ = @append(Event { claim_id, stamp, body: :tombstone(tombstone), topics: old_topics + topics })
   @append(Event { claim_id, stamp, body: :verdict(verdict.to_saved(), id), topics })
 }

@@ -10,6 +10,7 @@ pub const max_request_size = 64 << 10
 
 // ## From a client
 
+// A field that may be left out has an optional type, since only those accept `null`.
 pub type Request =
   | sign_in(SignIn)
   | publish(Publish)
@@ -33,12 +34,12 @@ pub Publish is Json { claim_id as "claim" }
 
 pub data Correct {
   replaces: EventId,
-  reason: Text = "",
+  reason: Text? = none,
   verdict: NewVerdict,
   topics: Topics? = none,
 }
 
-pub data Retract { withdraws: EventId, reason: Text = "" }
+pub data Retract { withdraws: EventId, reason: Text? = none }
 
 pub data LookUp { claim_id: ClaimId }
 pub LookUp is Json { claim_id as "claim" }
