@@ -1,9 +1,7 @@
 # Notes
 
 ## Open questions about the spec
-- Should `skip_withdrawn` leave out the tombstone of a verdict that's at or before the cursor? It's
-  sent, since the newsroom may be showing that verdict (rule 12). So one that resumes partway through
-  a replay can get tombstones for verdicts that it was spared.
+None.
 
 ## Rules that must always hold
 1. When I resume from my cursor, I get every later event once, in the order that everyone gets them,
@@ -61,6 +59,8 @@
   to be checked.
 - With `skip_withdrawn`, `caught_up` is timed in that way too, and what's left out counts as passed
   over. What may be left out is settled when the request is read, before any wait for a turn.
+- A newsroom that resumes partway through a replay with `skip_withdrawn` can get tombstones for
+  verdicts that it was spared, by rule 12.
 - A request has 30 seconds to arrive once it has begun, and a shutdown waits 4 seconds at most.
 - A connection that signs in again acts as the later fact-checker, or is closed for a wrong token.
 - After 30 wrong tokens, a client with a public IP address gets `too_many_tries`, and one more try
