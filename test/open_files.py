@@ -1,0 +1,87 @@
+#!/usr/bin/env python3
+"""The store keeps its files open, and with 32 MB of memory it soon has many. slow/long_history.py
+runs the same checks with 1,024 open files."""
+import time
+
+from harness import *
+
+ADVICE = "raise the limit on open files"
+
+
+def launch_with(data, limit, memory):
+    with open("log", "w") as log:
+        return launch(
+            data=data,
+            flags=BOTH_ADDRESSES,
+            settings={"STET_MEMORY": memory},
+            preexec_fn=lambda: limit_open_files(limit),
+            stderr=log,
+        )
+
+
+def has_advised():
+    with open("log") as log:
+        return ADVICE in log.read()
+
+
+def grow_history(data, limit, count):
+    """Publishes large verdicts until one is refused, and returns their ids. The advice is logged
+    before that, or before the last of them, but not at once."""
+    server, ids = launch_with(data, limit, "32M"), []
+    try:
+        assert server.stdout.readline().startswith(b"listening")
+        ann = editor(CHECKERS_PORT)
+        while len(ids) < count:
+            request = publish(f"{len(ids)}")
+            request["verdict"]["explanation"] = os.urandom(32_000).hex()
+            was_advised = has_advised()
+            assert not was_advised or len(ids) > 1000
+            if (reply := ann.ask(request))["type"] != "accepted":
+                assert was_advised, reply
+                break
+            ids.append(reply["id"])
+        assert has_advised()
+    finally:
+        server.kill()
+        server.wait()
+    return ids
+
+
+def fill_public_address(cursor):
+    audience = []
+    while True:
+        client = subscriber(cursor)
+        client.socket.settimeout(5)
+        if client.receive().get("code") == "full":
+            return audience
+        audience.append(client)
+
+
+def check_start(data, ids, limit, memory):
+    """The server either won't start and says why, or lets a fact-checker in to retract a verdict,
+    while its public address is full and flooded. Returns how many subscribers fit."""
+    server = launch_with(data, limit, memory)
+    try:
+        if not server.stdout.readline().startswith(b"listening"):
+            assert exit_code(server) == 2 and has_advised(), (limit, memory)
+            return 0
+
+        audience = fill_public_address(ids[-1])
+        with retrying_crowd(300, OPENINGS["subscribe"]):
+            began = time.monotonic()
+            reply = editor(CHECKERS_PORT).ask({"type": "retract", "withdraws": ids.pop(0)})
+            assert reply["type"] == "accepted" and time.monotonic() - began < 5, (limit, memory)
+        return len(audience)
+    finally:
+        server.kill()
+        server.wait()
+
+
+def check_long_history(data, limit, count):
+    ids = grow_history(data, limit, count)
+    for memory in ["32M", "0"]:
+        check_start(data, ids, limit, memory)
+
+
+if __name__ == "__main__":
+    check_long_history("data", limit=400, count=6000)
