@@ -78,9 +78,20 @@ def check_start(data, ids, limit, memory):
 
 
 def check_long_history(data, limit, count):
+    """Grows a history with this limit, and then starts on it with too few files, just enough, and
+    as many as README.md asks for."""
     ids = grow_history(data, limit, count)
+    files = len(os.listdir(f"{data}/store"))
     for memory in ["32M", "0"]:
-        check_start(data, ids, limit, memory)
+        for other_limit in [limit, *(files + spare for spare in [-20, 20, 100, 300, 400, 600])]:
+            check_start(data, ids, other_limit, memory)
+
+    # README.md's rule gives as much room as an empty folder has.
+    enough = 1024 + 5 * len(os.listdir(f"{data}/store"))
+    room = check_start(data, ids, enough, "0")
+    assert not has_advised()
+    with running(data="empty", flags=BOTH_ADDRESSES, preexec_fn=lambda: limit_open_files(enough)):
+        assert len(fill_public_address(None)) == room
 
 
 if __name__ == "__main__":
