@@ -1,7 +1,9 @@
 # Notes
 
 ## Open questions about the spec
-None.
+- Should a limit of under 1,024 open files cost a short history some of its connections? It doesn't,
+  since a short history is to keep its room. So the server only logs its advice, and a flood can still
+  leave the store without files.
 
 ## Rules that must always hold
 1. When I resume from my cursor, I get every later event once, in the order that everyone gets them,
@@ -18,7 +20,7 @@ None.
    verdict has a blank statement, rating or source.
 6. Somebody else's slow connection doesn't hold up mine.
 7. Whatever crowd is on the public address, I can get in on the fact-checkers' address and correct
-   a verdict.
+   or retract a verdict. Within README.md's limits, that holds however long the history is.
 8. While I keep my selection, I'm told of the withdrawal of every verdict that I was sent, however
    its correction changes the topics. A replacement still comes after its tombstone.
 9. Somebody else's search of a long history for a rare topic holds up neither my corrections nor my

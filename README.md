@@ -20,8 +20,8 @@ the feed:
 
 - After the first start, set `DATA_THERE=1`. Without it, a mistyped `--data` begins an empty history,
   and every newsroom is told to drop what it holds.
-- Allow the server at least 1,024 open files. With 256, a flood of connections can leave the store
-  with none, and changes then stall or get `unavailable`.
+- Allow the server **1,024 open files, plus 5 for each file in `data/store`** (`ulimit -Hn`), and count
+  those that it will gain before its next start. See below.
 - Stop the server before you copy its folder. A copy made while it's being written may not start.
 - Once a verdict has topics, a build from before topics won't start on that folder.
 - Stalled subscribers with the largest selections can safely take **half** of the connections that
@@ -29,6 +29,19 @@ the feed:
   for each MB of the limit (`STET_MEMORY`), if it's at least 64 MB. The server allows 256 KB for each
   connection, but one of these takes up to about 300 KB, and one without a selection 125 KB. With more
   of them, any reader may be disconnected for want of memory, and has to resume.
+
+### Open files
+The server keeps every file of its history open. It gains up to about one for each 2 MB that's
+published if it has 32 MB of memory, and one for each 40 MB if it has no limit. So 3 GB of large
+verdicts, saved with 32 MB, make about 920 files, and call for a limit of 5,624. Within the rule above,
+changes are accepted and fact-checkers get in on their own address, however full the public one is.
+- Started with fewer, the server admits fewer connections so that this still holds. If that would be
+  under 64, it exits with 2, and says to raise the limit on open files.
+- It logs the same advice once its history leaves too little room for the usual number of connections,
+  which is before a change fails, and then every hour. Restart it with a higher limit.
+- A short history, of up to 32 files, never takes room from connections, and 1,024 is enough for it.
+  With less, a flood of connections can leave the store with none, and changes then stall or get
+  `unavailable`.
 
 ### An address for fact-checkers
 With only one address, a crowd can still get a fact-checker's sign-in refused with `full`, since a
@@ -242,6 +255,8 @@ source, and once more that a change leaves the old events alone.
   when it's full of subscribers who stay, or busy with hundreds of replays.
 - A subscriber that has gone gives up its place and its search within 15 seconds. Outside a search,
   that takes up to two turns at reading, so it's tested with waits of up to 4 seconds for each.
+- The rule on open files, and what happens with fewer. Its numbers come from measuring the store and
+  the listener, on histories of up to 3 GB.
 - The time limits, shutdown, and the limit on wrong tokens.
 - A token isn't saved or logged, and a refusal doesn't depend on the real tokens. How long a refusal
   takes isn't tested.
@@ -251,7 +266,8 @@ In src/, **history.stet** has the saved tables and the rules for changing them, 
 **history_spec.stet** the terms for their proofs. **events.stet** has the data, and
 **protocol.stet** its JSON. **selection.stet** says which events a subscriber asks for. **talk.stet**
 answers requests, **feed.stet** serves a subscriber, and **access.stet** checks tokens.
-**seats.stet** keeps room for fact-checkers, and **reads.stet** makes readers take turns.
+**seats.stet** keeps room for fact-checkers, **open_files.stet** keeps files for the store, and
+**reads.stet** makes readers take turns.
 **main.stet** opens the addresses. The tests there run the real main on a simulated network and
 disk, and the scripts in test/ run the built server. Those in slow/ take minutes, so run them by hand,
 in an empty folder, with the program's path in `PROGRAM` and a free port in `PORT`.

@@ -14,6 +14,7 @@ import server/saved_state
 import server/saved_state_disk
 import server/store
 import ./history { database }
+import ./open_files
 import ./reads
 import ./seats { Seats }
 import ./talk { Audience }
@@ -116,14 +117,20 @@ fn listen(
   if not has_listened { tasks.quit(1) }
 }
 
-// The exit code is 2 for a bad setting, 3 if the data is in use, 4 if it's damaged, and 1 for any
-// other failure.
+// The exit code is 2 for a bad setting or too few open files, 3 if the data is in use, 4 if it's
+// damaged, and 1 for any other failure.
 fn main() {
   system.private_file_modes()  // so that this machine's other users can't read what it saves
   options = cli.read<Options>("verdicts")
   tokens = config.tokens_from_env("CHECKERS")
   folder: Path = options.data?.path() else "data"
+  limits = open_files.fit(talk.options, folder)  // This comes first, since the store may not fit.
   with saved_state.Store = saved_state_disk.open_in(database, folder) {
-    database.upkeep().run(() => run_listeners(options, tokens, talk.options))
+    database.upkeep().run(() => {
+      tasks.cancel_when(
+        () => run_listeners(options, tokens, limits),
+        () => open_files.keep_watch(folder, talk.options.effective_max_connections()),
+      )
+    })
   }
 }

@@ -8,15 +8,21 @@ from harness import *
 ADVICE = "raise the limit on open files"
 
 
-def launch_with(data, limit, memory):
+@contextlib.contextmanager
+def launched(data, limit, memory):
     with open("log", "w") as log:
-        return launch(
+        server = launch(
             data=data,
             flags=BOTH_ADDRESSES,
             settings={"STET_MEMORY": memory},
             preexec_fn=lambda: limit_open_files(limit),
             stderr=log,
         )
+    try:
+        yield server
+    finally:
+        server.kill()
+        server.wait()
 
 
 def has_advised():
@@ -27,8 +33,8 @@ def has_advised():
 def grow_history(data, limit, count):
     """Publishes large verdicts until one is refused, and returns their ids. The advice is logged
     before that, or before the last of them, but not at once."""
-    server, ids = launch_with(data, limit, "32M"), []
-    try:
+    ids = []
+    with launched(data, limit, "32M") as server:
         assert server.stdout.readline().startswith(b"listening")
         ann = editor(CHECKERS_PORT)
         while len(ids) < count:
@@ -41,9 +47,6 @@ def grow_history(data, limit, count):
                 break
             ids.append(reply["id"])
         assert has_advised()
-    finally:
-        server.kill()
-        server.wait()
     return ids
 
 
@@ -60,8 +63,7 @@ def fill_public_address(cursor):
 def check_start(data, ids, limit, memory):
     """The server either won't start and says why, or lets a fact-checker in to retract a verdict,
     while its public address is full and flooded. Returns how many subscribers fit."""
-    server = launch_with(data, limit, memory)
-    try:
+    with launched(data, limit, memory) as server:
         if not server.stdout.readline().startswith(b"listening"):
             assert exit_code(server) == 2 and has_advised(), (limit, memory)
             return 0
@@ -72,9 +74,6 @@ def check_start(data, ids, limit, memory):
             reply = editor(CHECKERS_PORT).ask({"type": "retract", "withdraws": ids.pop(0)})
             assert reply["type"] == "accepted" and time.monotonic() - began < 5, (limit, memory)
         return len(audience)
-    finally:
-        server.kill()
-        server.wait()
 
 
 def check_long_history(data, limit, count):
@@ -94,5 +93,15 @@ def check_long_history(data, limit, count):
         assert len(fill_public_address(None)) == room
 
 
+def check_short_history():
+    """With 1,024 files, 660 subscribers fit beside 22 fact-checkers, and no advice is logged."""
+    with launched("short", 1024, "0") as server:
+        assert server.stdout.readline().startswith(b"listening")
+        editors = [editor(CHECKERS_PORT) for _ in range(22)]
+        assert len(fill_public_address(None)) == 660
+        assert editors[0].ask(publish("crime"))["type"] == "accepted" and not has_advised()
+
+
 if __name__ == "__main__":
+    check_short_history()
     check_long_history("data", limit=400, count=6000)
