@@ -43,6 +43,23 @@ changes are accepted and fact-checkers get in on their own address, however full
   With less, a flood of connections can leave the store with none, and changes then stall or get
   `unavailable`.
 
+### Importing many verdicts
+Changes never wait for subscribers, and each subscriber goes through every event in order, even those
+that it doesn't select. So an import at full speed can leave them all minutes behind, and a retraction
+then arrives that late. For one to arrive **within 2 seconds,** keep all the editors together to this:
+
+| Subscribers, at most | Verdicts of up to 1 KB, each second | The retraction took |
+|-:|-:|-:|
+| 60 | 1,000 | 0.01 s |
+| 600 | 100 | 0.01 s |
+| 3,000 | 20 | 0.08 s |
+| 10,000 | 5 | 0.28 s |
+
+Count a larger verdict once for each KB, and a correction as two. These were measured after 10 seconds
+of importing verdicts with one source, for subscribers that had caught up and followed either an unused
+topic or the whole feed. Four times these rates still kept up, and twelve times left subscribers up to
+14 seconds behind. To measure your own machine, run slow/importing.py.
+
 ### An address for fact-checkers
 With only one address, a crowd can still get a fact-checker's sign-in refused with `full`, since a
 new connection could be anybody's. Newsrooms that keep retrying at a full server are enough. So if
@@ -223,7 +240,7 @@ and sends `searching` and `caught_up` on time and no more often, is only tested.
   - the tombstone of a verdict that was sent, or that's at or before the cursor
   - anything that's saved after the subscription began.
 - A `caught_up` or `searching` cursor is the last event that was sent or passed over, or else the
-  subscriber's own. So the rules above hold up to it, and a subscriber that resumes from it gets the rest.
+  subscriber's own.
 - `searching` only comes with a selection or `skip_withdrawn`, and never after a `caught_up`.
 - `caught_up` never comes before the end of the replay. Without a selection or `skip_withdrawn`, it
   only comes when the subscriber has been sent all that's saved. With either, it may also come while
