@@ -277,7 +277,12 @@ fn lines_of(entries: [Entry], picked: Set<Int>) -> Text {
     .flat_map(entry => protocol.event_message(entry).line().bytes)
 
   var lines = List<Text>()
-  for entry in entries {
+  for at, entry in entries {
+    invariant lines.join("").bytes
+      == entries[..at]
+        .filter(done => picked.has(done.position))
+        .flat_map(done => protocol.event_message(done).line().bytes)
+
     if picked.has(entry.position) { lines.push(protocol.event_message(entry).line()) }
   }
 
