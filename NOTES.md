@@ -2,8 +2,8 @@
 
 ## Open questions about the spec
 - Should a limit of under 1,024 open files cost a short history some of its connections? It doesn't,
-  since a short history is to keep its room. So the server only logs its advice, and a flood can still
-  leave the store without files.
+  since a short history is to keep its room. So the server only logs its advice, and a flood can
+  still leave the store without files.
 
 ## Rules that must always hold
 1. When I resume from my cursor, I get every later event once, in the order that everyone gets them,

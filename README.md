@@ -20,33 +20,35 @@ the feed:
 
 - After the first start, set `DATA_THERE=1`. Without it, a mistyped `--data` begins an empty history,
   and every newsroom is told to drop what it holds.
-- Allow the server **1,024 open files, plus 5 for each file in `data/store`** (`ulimit -Hn`), and count
-  those that it will gain before its next start. See below.
+- Allow the server **1,024 open files, plus 5 for each file in `data/store`** (`ulimit -Hn`), and
+  count those that it will gain before its next start. See below.
 - Stop the server before you copy its folder. A copy made while it's being written may not start.
 - Once a verdict has topics, a build from before topics won't start on that folder.
 - Stalled subscribers with the largest selections can safely take **half** of the connections that
   fit in memory, even if stalled subscribers to the whole feed have all the other places. That's one
   for each MB of the limit (`STET_MEMORY`), if it's at least 64 MB. The server allows 256 KB for each
-  connection, but one of these takes up to about 300 KB, and one without a selection 125 KB. With more
-  of them, any reader may be disconnected for want of memory, and has to resume.
+  connection, but one of these takes up to about 300 KB, and one without a selection 125 KB. With
+  more of them, any reader may be disconnected for want of memory, and has to resume.
 
 ### Open files
 The server keeps every file of its history open. It gains up to about one for each 2 MB that's
 published if it has 32 MB of memory, and one for each 40 MB if it has no limit. So 3 GB of large
-verdicts, saved with 32 MB, make about 920 files, and call for a limit of 5,624. Within the rule above,
-changes are accepted and fact-checkers get in on their own address, however full the public one is.
+verdicts, saved with 32 MB, make about 920 files, and call for a limit of 5,624. Within the rule
+above, changes are accepted and fact-checkers get in on their own address, however full the public
+one is.
 - Started with fewer, the server admits fewer connections so that this still holds. If that would be
   under 64, it exits with 2, and says to raise the limit on open files.
-- It logs the same advice once its history leaves too little room for the usual number of connections,
-  which is before a change fails, and then every hour. Restart it with a higher limit.
+- It logs the same advice once its history leaves too little room for the usual number of
+  connections, which is before a change fails, and then every hour. Restart it with a higher limit.
 - A short history, of up to 32 files, never takes room from connections, and 1,024 is enough for it.
   With less, a flood of connections can leave the store with none, and changes then stall or get
   `unavailable`.
 
 ### Importing many verdicts
 Changes never wait for subscribers, and each subscriber goes through every event in order, even those
-that it doesn't select. So an import at full speed can leave them all minutes behind, and a retraction
-then arrives that late. For one to arrive **within 2 seconds,** keep all the editors together to this:
+that it doesn't select. So an import at full speed can leave them all minutes behind, and a
+retraction then arrives that late. For one to arrive **within 2 seconds,** keep all the editors
+together to this:
 
 | Subscribers, at most | Verdicts of up to 1 KB, each second | The retraction took |
 |-:|-:|-:|
@@ -55,10 +57,10 @@ then arrives that late. For one to arrive **within 2 seconds,** keep all the edi
 | 3,000 | 20 | 0.08 s |
 | 10,000 | 5 | 0.28 s |
 
-Count a larger verdict once for each KB, and a correction as two. These were measured after 10 seconds
-of importing verdicts with one source, for subscribers that had caught up and followed either an unused
-topic or the whole feed. Four times these rates still kept up, and twelve times left subscribers up to
-14 seconds behind. To measure your own machine, run slow/importing.py.
+Count a larger verdict once for each KB, and a correction as two. These were measured after 10
+seconds of importing verdicts with one source, for subscribers that had caught up and followed
+either an unused topic or the whole feed. Four times these rates still kept up, and twelve times
+left subscribers up to 14 seconds behind. To measure your own machine, run slow/importing.py.
 
 ### An address for fact-checkers
 With only one address, a crowd can still get a fact-checker's sign-in refused with `full`, since a
@@ -286,5 +288,5 @@ answers requests, **feed.stet** serves a subscriber, and **access.stet** checks 
 **seats.stet** keeps room for fact-checkers, **open_files.stet** keeps files for the store, and
 **reads.stet** makes readers take turns.
 **main.stet** opens the addresses. The tests there run the real main on a simulated network and
-disk, and the scripts in test/ run the built server. Those in slow/ take minutes, so run them by hand,
-in an empty folder, with the program's path in `PROGRAM` and a free port in `PORT`.
+disk, and the scripts in test/ run the built server. Those in slow/ take minutes, so run them by
+hand, in an empty folder, with the program's path in `PROGRAM` and a free port in `PORT`.
