@@ -38,6 +38,11 @@ pub fn follow(
     }
   }
 
+  // The claims of `stream` cover every call of these.
+  claim never uses send_events except [stream]
+  claim never uses send_searching except [stream]
+  claim never uses send_caught_up except [stream]
+
   // This comes before any wait, since nothing that's saved from now on may be left out.
   replay = Replay { after: position_of(cursor), through: database.state().last }
   filter = Filter { selection, skips_withdrawn_in: if skips_withdrawn { replay } else { none } }
@@ -54,35 +59,46 @@ pub fn follow(
 // If the server ends the subscription, this returns the message that says why.
 fn stream(edit connection: listener.Connection, cursor: EventId?, filter: Filter) -> Message {
   // Each batch starts where the one before it ended, and the first starts at the cursor.
-  claim before send_batch(_, _, reached, used) {
-    has_reached(cursor, reached) and identical(used, filter)
+  claim before read_batch(from, used) { has_reached(cursor, from) and identical(used, filter) }
+
+  // Each batch that's read is sent, once, and a failure isn't hidden.
+  claim before send_events(_, sent) {
+    last read_batch(from, _) returned batch and sent == batch and has_reached(cursor, from)
   }
 
-  // `caught_up` says just how far the batches have come, and that's past the end of the replay.
-  claim before send_caught_up(_, reached, used) {
-    has_reached(cursor, reached)
+  claim before read_batch(_, _) { read_batch.calls.size == send_events.calls.size }
+  claim if succeeds {
+    read_batch.calls.size == send_events.calls.size and send_events never failed
+  }
+
+  // `searching` says just how far the batches have come. It's only for a filter, and never follows
+  // `caught_up`.
+  claim before send_searching(_, shown) {
+    is_last_reached(cursor, shown) and not filter.is_whole_feed() and send_caught_up never called
+  }
+
+  // `caught_up` says that too, and it's past the end of the replay.
+  claim before send_caught_up(_, shown, used) {
+    has_reached(cursor, shown)
       and identical(used, filter)
       and any saved_state.Database<History>.state(_) returned saved {
-        saved.last <= position_of(reached)
+        saved.last <= position_of(shown)
       }
   }
 
   // It's only sent to a subscriber that has been through all that's saved, or whose filter is
   // passing over events.
-  claim before send_caught_up(_, reached, _) {
+  claim before send_caught_up(_, shown, _) {
     (last saved_state.Database<History>.state(_) returned saved
-        and saved.last <= position_of(reached))
-      or (not filter.is_whole_feed() and last send_batch returned batch and batch.lines.is_empty())
+        and saved.last <= position_of(shown))
+      or (not filter.is_whole_feed()
+        and last send_events(_, batch) returned _
+        and batch.lines.is_empty())
   }
-
-  // `searching` is only for a filter, and never follows `caught_up`. Until the first batch, it has
-  // the subscriber's own cursor.
-  claim before send_searching(_, _) { not filter.is_whole_feed() and send_caught_up never called }
-  claim before send_searching(_, shown) { send_batch called or shown == cursor }
 
   // Nothing else is sent, apart from the error at the end.
   claim never uses network.io except [
-    send_batch,
+    send_events,
     send_caught_up,
     send_searching,
     Net.peek,
@@ -104,6 +120,7 @@ fn stream(edit connection: listener.Connection, cursor: EventId?, filter: Filter
   loop {
     while position_of(reached) < database.state().last {
       invariant has_reached(cursor, reached)
+      invariant read_batch.calls.size == send_events.calls.size
       invariant searching_due is none
         or (not filter.is_whole_feed() and send_caught_up never called)
 
@@ -115,7 +132,13 @@ fn stream(edit connection: listener.Connection, cursor: EventId?, filter: Filter
         :quiet => {}
       }
 
-      batch = send_batch(edit connection, edit searching_due, reached, filter)
+      batch = keep_in_touch(
+        edit connection,
+        edit searching_due,
+        reached,
+        () => read_batch(reached, filter),
+      )
+      send_events(edit connection, batch)
       reached = batch.end
       if filter.is_whole_feed() or not batch.lines.is_empty() {
         owes_caught_up = true
@@ -181,15 +204,18 @@ fn position_of(cursor: EventId?) -> Int {
   cursor?.position else 0
 }
 
-// Whether the subscriber's cursor was accepted, and it and the batches so far have led to
-// `reached`.
-spec fn has_reached(cursor: EventId?, reached: EventId?) -> Bool {
-  is_known(cursor) returned true
-    and if send_batch called {
-      last send_batch returned batch and batch.end == reached
-    } else {
-      reached == cursor
-    }
+// Whether `id` is the last event that was sent or passed over, or else the subscriber's own cursor.
+spec fn is_last_reached(cursor: EventId?, id: EventId?) -> Bool {
+  if send_events called {
+    last send_events(_, batch) returned _ and batch.end == id
+  } else {
+    id == cursor
+  }
+}
+
+// The same, once the subscriber's cursor has been accepted.
+spec fn has_reached(cursor: EventId?, id: EventId?) -> Bool {
+  is_known(cursor) returned true and is_last_reached(cursor, id)
 }
 
 fn is_known(cursor: EventId?) -> Bool {
@@ -206,35 +232,6 @@ fn is_known(cursor: EventId?) -> Bool {
   reads.in_turn(history => history.find(id) is not none)
 }
 
-// Goes through the next events after `cursor`, and sends those that pass the filter.
-fn send_batch(
-  edit connection: listener.Connection,
-  edit searching_due: MonotonicTime?,
-  cursor: EventId?,
-  filter: Filter,
-) -> Batch {
-  // That batch is sent, once, and a failure isn't hidden.
-  claim before send_events(_, sent) {
-    any read_batch(from, used) returned batch {
-      from == cursor and identical(used, filter) and sent == batch
-    }
-  }
-
-  claim send_events.calls.size <= 1
-  claim if succeeds { send_events(_, result) returned _ }
-  claim read_batch.calls.size == 1
-
-  // Any `searching` comes before it, with the cursor that it starts from.
-  claim before send_searching(_, shown) { shown == cursor and send_events never called }
-  claim if old searching_due is none { send_searching never called and searching_due is none }
-  claim never uses network.io except [send_events, send_searching]
-
-  batch =
-    keep_in_touch(edit connection, edit searching_due, cursor, () => read_batch(cursor, filter))
-  send_events(edit connection, batch)
-  batch
-}
-
 fn send_events(edit connection: listener.Connection, batch: Batch) {
   claim before listener.Connection.send(_, bytes) { bytes == batch.lines.bytes }
   claim listener.Connection.send.calls.size <= 1
@@ -248,6 +245,7 @@ fn send_events(edit connection: listener.Connection, batch: Batch) {
 // itself can take ten times as much memory. `end` is the last one that was read, sent or not.
 data Batch { lines: Text, end: EventId? }
 
+// Goes through the next events after `cursor`, and keeps the lines of those that pass the filter.
 fn read_batch(cursor: EventId?, filter: Filter) -> Batch {
   claim if succeeds {
     last saved_state.Database<History>.state(_) returned saved
