@@ -7,6 +7,7 @@ import server/listener
 import server/saved_state
 import ./events { Entry, EventId }
 import ./history { History, database }
+import ./pacing { Pacer }
 import ./protocol { Message, Problem, Progress }
 import ./reads
 import ./selection { Filter, Replay, Selection }
@@ -14,14 +15,6 @@ import ./selection { Filter, Replay, Selection }
 // A subscriber that stops reading holds this much in memory, and one more change. Events that are
 // passed over count too, so that a search for a rare topic takes turns like any other read.
 const batch_weight = 32 << 10
-
-// `caught_up` is repeated this often, so that a subscriber can tell a quiet feed from a dead one.
-const heartbeat_interval = 15s
-
-// Only a write can tell a subscriber that has gone from one that has just closed its sending side.
-// So one that may have gone is sent a line after this much silence, which leaves time to notice a
-// reset, and free its place, within 15 seconds.
-const probe_interval = 5s
 
 pub fn follow(
   edit connection: listener.Connection,
@@ -107,83 +100,68 @@ fn stream(edit connection: listener.Connection, cursor: EventId?, filter: Filter
   claim if succeeds { result is :error(_) }
   claim if succeeds { result.is_error(:unknown_cursor) == is_known returned false }
 
-  // A filter's search says how far it has come, until the first `caught_up`.
-  var searching_due = if filter.is_whole_feed() { none } else { some(next_searching()) }
-  if not keep_in_touch(edit connection, edit searching_due, cursor, () => is_known(cursor)) {
+  // `reached` is the newest event that was sent or passed over.
+  var pacer = Pacer(filter), reached = cursor
+  if not keep_in_touch(edit connection, edit pacer, reached, () => is_known(cursor)) {
     return protocol.problem(:unknown_cursor)
   }
 
-  // `reached` is the newest event that was sent or passed over.
-  var reached = cursor, owes_caught_up = true
-  var quiet_since = Clock.monotonic(), max_quiet = heartbeat_interval
+  pacer.note_cursor_accepted()
   replay_end = database.state().last
   loop {
     while position_of(reached) < database.state().last {
       invariant has_reached(cursor, reached)
       invariant read_batch.calls.size == send_events.calls.size
-      invariant searching_due is none
-        or (not filter.is_whole_feed() and send_caught_up never called)
+      invariant if pacer.is_searching() {
+        not filter.is_whole_feed() and send_caught_up never called
+      }
 
       if listener.is_draining() { return protocol.problem(:shutting_down) }
       match Net.peek(connection.socket) {
         :broken => fail listener.EndReason.aborted
-        // That may be a close. Once `searching` has stopped, `caught_up` has to be the probe.
-        :has_input => if searching_due is none { max_quiet = probe_interval }
+        :has_input => pacer.note_possible_close()
         :quiet => {}
       }
 
-      batch = keep_in_touch(
-        edit connection,
-        edit searching_due,
-        reached,
-        () => read_batch(reached, filter),
-      )
+      batch = keep_in_touch(edit connection, edit pacer, reached, () => read_batch(reached, filter))
       send_events(edit connection, batch)
       reached = batch.end
       if filter.is_whole_feed() or not batch.lines.is_empty() {
-        owes_caught_up = true
-        quiet_since = Clock.monotonic()
-        if searching_due is not none { searching_due = next_searching() }
-      } else if position_of(reached) >= replay_end and has_passed(quiet_since + max_quiet) {
+        pacer.note_events_sent()
+      } else if position_of(reached) >= replay_end and pacer.is_heartbeat_due() {
         break  // Events may be saved faster than they can be passed over.
       }
     }
 
-    if owes_caught_up or has_passed(quiet_since + max_quiet) {
+    if pacer.is_caught_up_due() {
       send_caught_up(edit connection, reached, filter)
-      owes_caught_up = false
-      quiet_since = Clock.monotonic()
-      searching_due = none
+      pacer.note_caught_up_sent()
     }
 
     news = database.watch(history => history.last > position_of(reached))
-    timeout = quiet_since + max_quiet - Clock.monotonic()
+    timeout = pacer.time_to_heartbeat()
     if connection.wait_for_input_or(news.key, timeout, () => news.is_due()) is :input {
       return :error(Problem { code: :bad_request, message: "a subscriber can't send requests" })
     }
   }
 }
 
-fn next_searching() -> MonotonicTime { Clock.monotonic() + probe_interval }
-
-fn has_passed(time: MonotonicTime) -> Bool { Clock.monotonic() >= time }
-
 // Runs `read`, and meanwhile sends `searching` whenever it's due. In a crowd, one wait for a turn
 // can outlast that. The read has its own task, so that a send which stalls holds nobody's turn.
 inline fn keep_in_touch<T: Owned>(
   edit connection: listener.Connection,
-  edit searching_due: MonotonicTime?,
+  edit pacer: Pacer,
   reached: EventId?,
   read: concurrent fn() -> T fails error.Error,
 ) -> T {
-  edit due = searching_due else return read()
+  if not pacer.is_searching() { return read() }
   read_ended = tasks.Notify.new()
   (_, found) = read_ended.watch(watch => {
     tasks.all(
       () => {
-        while watch.wait(due - Clock.monotonic()) is :timed_out {
+        while watch.wait(pacer.time_to_searching()) is :timed_out {
           send_searching(edit connection, reached)
-          due = next_searching()
+          pacer.note_searching_sent()
         }
       },
       () => {
