@@ -10,7 +10,7 @@ import ./history { History, database }
 import ./pacing { Pacer }
 import ./protocol { Message, Problem, Progress }
 import ./reads
-import ./selection { Filter, Replay, Selection }
+import ./selection { Filter, SkipRange, Selection }
 
 // A subscriber that stops reading holds this much in memory, and one more change. Events that are
 // passed over count too, so that a search for a rare topic takes turns like any other read.
@@ -24,10 +24,10 @@ pub fn follow(
 ) {
   // What may be left out lies between the cursor and the newest event that's saved by now.
   claim before stream(_, from, filter) {
-    if filter.skips_withdrawn_in is some(replay) {
-      replay.after == position_of(from)
+    if filter.skips_withdrawn_in is some(range) {
+      range.after == position_of(from)
         and last saved_state.Database<History>.state(_) returned saved
-        and replay.through == saved.last
+        and range.through == saved.last
     }
   }
 
@@ -37,8 +37,8 @@ pub fn follow(
   claim never uses send_caught_up except [stream]
 
   // This comes before any wait, since nothing that's saved from now on may be left out.
-  replay = Replay { after: position_of(cursor), through: database.state().last }
-  filter = Filter { selection, skips_withdrawn_in: if skips_withdrawn { replay } else { none } }
+  range = SkipRange { after: position_of(cursor), through: database.state().last }
+  filter = Filter { selection, skips_withdrawn_in: if skips_withdrawn { range } else { none } }
 
   connection.flush()  // A reply to an earlier request mustn't wait for a long search.
   farewell = stream(edit connection, cursor, filter) catch error.Error(failure) {
@@ -107,6 +107,10 @@ fn stream(edit connection: listener.Connection, cursor: EventId?, filter: Filter
   }
 
   pacer.note_cursor_accepted()
+
+  // The first `caught_up` waits for all that's saved by now. That can go past the end of a
+  // SkipRange, which was fixed before the cursor's check had waited for its turn. The events in
+  // between are part of the replay, but can't be left out of it.
   replay_end = database.state().last
   loop {
     while position_of(reached) < database.state().last {

@@ -115,12 +115,12 @@ fn History.should_send(self, entry: Entry, filter: Filter) -> Bool {
 
   Entry { position, event } = entry
   if not filter.selection.has(event) { return false }
-  replay = filter.skips_withdrawn_in else return true
-  if position > replay.through { return true }
+  range = filter.skips_withdrawn_in else return true
+  if position > range.through { return true }
   :tombstone(tombstone) = event.body else return @latest.get(event.claim_id) == position
 
   // The subscriber may be showing a verdict that came before this replay.
-  if tombstone.withdraws.position <= replay.after { return true }
+  if tombstone.withdraws.position <= range.after { return true }
 
   // Its verdict was left out, so it's only sent as the note on a replacement that's sent.
   next = (tombstone.replaced_by else return false).position

@@ -251,12 +251,12 @@ spec fn History.is_withdrawn(self, target: Int) -> Bool {
 
 // Whether `skip_withdrawn` spares a subscriber the event at this position.
 spec fn History.is_left_out(self, filter: Filter, position: Int) -> Bool {
-  filter.skips_withdrawn_in is some(replay)
-    and position <= replay.through
+  filter.skips_withdrawn_in is some(range)
+    and position <= range.through
     and @events.row(position) is some(event)
     and match event.body {
       :verdict(_, _) => @is_withdrawn(position)
-      :tombstone(tombstone) => tombstone.withdraws.position > replay.after
+      :tombstone(tombstone) => tombstone.withdraws.position > range.after
         and not (tombstone.replaced_by is some(id)
           and @is_sent_to(filter.selection, id.position)
           and not @is_withdrawn(id.position))
@@ -294,9 +294,7 @@ spec fn History.continues(self, earlier: History) -> Bool {
 
 // Whether this was the history when a subscriber with this filter asked to skip withdrawn verdicts.
 spec fn History.is_start_of(self, filter: Filter) -> Bool {
-  @is_ready_for_selections()
-    and filter.skips_withdrawn_in is some(replay)
-    and replay.through == @last
+  @is_ready_for_selections() and filter.skips_withdrawn_in is some(range) and range.through == @last
 }
 
 // These hold of every read, however much has been saved since the subscription began.
@@ -330,8 +328,8 @@ pub proof fn no_needed_tombstone_is_skipped(
   require start.is_start_of(filter) and earlier.continues(start) and now.continues(earlier)
   require now.is_ready_for_selections() and now.withdraws(position, target)
   claim if earlier.passes(filter, target) { now.passes(filter, position) }
-  claim if filter.skips_withdrawn_in is some(replay)
-      and target <= replay.after
+  claim if filter.skips_withdrawn_in is some(range)
+      and target <= range.after
       and now.is_sent_to(filter.selection, target) {
     now.passes(filter, position)
   }

@@ -736,6 +736,19 @@ test "searching doesn't put off the first caught_up, even if the sending side is
   })
 }
 
+test "the first caught_up waits for what was saved while the cursor was being checked" {
+  with_one_seat(12s, () => {
+    cursor = accept("ann", publish("first", "false"))
+    socket = client.open([client.selecting(`"topics":["rare"],"skip_withdrawn":true`, cursor)])
+    wait(1s)
+    saved = List.filled_by(5, i => accept("ann", large_verdict(i)))
+
+    lines = client.timed_lines(socket, 90s).map(it => it.line)
+    first = lines.first_where(line => kind(line) == "caught_up") else panic("the replay should end")
+    expect field(first, "cursor") == saved[4]
+  })
+}
+
 data Reader { has_selection: Bool, skips_withdrawn: Bool, sends_more: Bool }
 
 // `sends_more` begins another request, and the listener then holds back what the server sends.

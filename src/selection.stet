@@ -22,11 +22,11 @@ fn is_among(claim_id: ClaimId, claims: SortedClaims) -> Bool {
   at < claims.size and claims[at] == claim_id
 }
 
-// With `skip_withdrawn`, a subscriber is spared the withdrawn verdicts in its replay.
-pub data Filter { selection: Selection, skips_withdrawn_in: Replay? }
+// With `skip_withdrawn`, a subscriber is spared the withdrawn verdicts in one range of positions.
+pub data Filter { selection: Selection, skips_withdrawn_in: SkipRange? }
 
-// The positions of a subscriber's cursor, and of the newest event when it subscribed.
-pub data Replay { after: Int, through: Int }
+// From a subscriber's cursor to the newest event that was saved when its request was read.
+pub data SkipRange { after: Int, through: Int }
 
 pub fn Filter.is_whole_feed(self) -> Bool {
   @selection is :everything and @skips_withdrawn_in is none
