@@ -2,6 +2,7 @@
 //
 // Streams fact-check verdicts and their corrections to subscribers. README.md has the protocol.
 import cli
+import error
 import net
 import queue
 import system
@@ -13,7 +14,7 @@ import server/rate
 import server/saved_state
 import server/saved_state_disk
 import server/store
-import ./history { database }
+import ./history { History, database }
 import ./open_files
 import ./reads
 import ./seats { Seats }
@@ -31,13 +32,13 @@ claim before saved_state.Database.change(_, _, _) inside talk.handle_connection 
 }
 
 // An event is credited to the owner of such a token.
-claim before history.History.append(_, event) inside talk.handle_connection {
+claim before History.append(_, event) inside talk.handle_connection {
   any auth_throttle.verify_token_text returned :valid(name) { name == event.stamp.by }
 }
 
 // An event's tag is 32 random bits that were drawn for its change, so that another history is very
 // unlikely to have the same id.
-claim before history.History.append(_, event) inside talk.save {
+claim before History.append(_, event) inside talk.save {
   any Random.bytes returned drawn { drawn.be32(0) == event.stamp.tag }
 }
 
@@ -120,16 +121,25 @@ fn listen(
 // The exit code is 2 for a bad setting or too few open files, 3 if the data is in use, 4 if it's
 // damaged, and 1 for any other failure.
 fn main() {
+  run(talk.options, folder => saved_state_disk.open_in(database, folder))
+}
+
+// All of the startup is here, so that a scene which needs other limits or a failing store runs it
+// too.
+fn run(
+  wanted: listener.Options,
+  open_store: fn(Path) -> saved_state_disk.OpenStore<History> fails error.Error,
+) {
   system.private_file_modes()  // so that this machine's other users can't read what it saves
   options = cli.read<Options>("verdicts")
   tokens = config.tokens_from_env("CHECKERS")
   folder: Path = options.data?.path() else "data"
-  limits = open_files.fit(talk.options, folder)  // This comes first, since the store may not fit.
-  with saved_state.Store = saved_state_disk.open_in(database, folder) {
+  limits = open_files.fit(wanted, folder)  // This comes first, since the store may not fit.
+  with saved_state.Store = open_store(folder) {
     database.upkeep().run(() => {
       tasks.cancel_when(
         () => run_listeners(options, tokens, limits),
-        () => open_files.keep_watch(folder, talk.options.effective_max_connections()),
+        () => open_files.keep_watch(folder, wanted.effective_max_connections()),
       )
     })
   }

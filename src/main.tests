@@ -10,6 +10,35 @@ import ./client {
 
 with scenarios
 
+// Runs the server as main does, with conditions that a scene can't otherwise bring about:
+// - ROOM sets the number of connections.
+// - TURN_MS makes a reader wait that long for each turn, as it might in a large crowd.
+// - READS=fail makes every read of a saved event fail.
+pub fn rigged_main() -> u8 {
+  limits = listener.Options { ..talk.options, max_connections: Env.get("ROOM")?.to_int() }
+  tasks.cancel_when(() => run(limits, open_rigged_store), delay_turns) catch _ { return 1 }
+  0
+}
+
+fn open_rigged_store(folder: Path) -> saved_state_disk.OpenStore<History> {
+  var opened = saved_state_disk.open_in(database, folder)
+
+  // An event's key is a small integer, so it has a zero byte.
+  if Env.get("READS") == "fail" { opened.fail_reads("\0") }
+  opened
+}
+
+// This runs until it's canceled.
+fn delay_turns() {
+  ms = Env.get("TURN_MS")?.to_int() else {
+    _ = tasks.sleep(forever)
+    return
+  }
+
+  pause = Duration.from_ms(ms)
+  while slots.run_when_free("reads", () => 1, forever, () => tasks.sleep(pause)) is some(:woke) {}
+}
+
 // The connections "ann" and "bo" are signed in as those fact-checkers.
 const editors: List<Text> = ["ann", "bo"]
 
@@ -566,28 +595,13 @@ test "a shutdown ends a replay between events, and the subscriber can resume" {
 
 // ## A subscriber that waits for its turns
 
-// Like main, but a reader only gets a turn each second, as it might in a large crowd. TURN_MS sets
-// another wait, and ROOM the number of connections.
-fn main_with_slow_turns() -> u8 {
-  {
-    options = cli.read<Options>("verdicts")
-    tokens = config.tokens_from_env("CHECKERS")
-    limits = listener.Options { ..talk.options, max_connections: Env.get("ROOM")?.to_int() }
-    with saved_state.Store = saved_state_disk.open_in(database, "data") {
-      database.upkeep().run(() => {
-        tasks.cancel_when(() => run_listeners(options, tokens, limits), take_slow_turns)
-      })
-    }
-  } catch _ {
-    return 1
-  }
-
-  0
-}
-
-fn take_slow_turns() {
-  pause = Duration.from_ms(Env.get("TURN_MS")?.to_int() else 1000)
-  while slots.run_when_free("reads", () => 1, forever, () => tasks.sleep(pause)) is some(:woke) {}
+// A reader waits `turn` for each batch.
+fn with_slow_turns(turn: Duration = 1s, settings: [Text] = [], scene: fn()) {
+  all_settings = client.settings + ["TURN_MS={turn.ms()}"] + settings
+  scenarios.run(rigged_main, settings: all_settings, () => {
+    sign_in("ann", "ann")
+    scene()
+  })
 }
 
 fn follow_tides(connection: Str, cursor: Str = "") -> List<Text> {
@@ -603,8 +617,7 @@ fn publish_batches(count: Int) {
 }
 
 test "a selection that falls behind a busy feed still gets heartbeats, which skip nothing" {
-  scenarios.run(main_with_slow_turns, settings: client.settings, () => {
-    client.sign_in("ann", "ann")
+  with_slow_turns(() => {
     _ = follow_tides("news")
     since = scenarios.checkpoint()
     publish_batches(20)
@@ -620,8 +633,7 @@ test "a selection that falls behind a busy feed still gets heartbeats, which ski
 }
 
 test "no heartbeat comes before the end of a long replay" {
-  scenarios.run(main_with_slow_turns, settings: client.settings, () => {
-    client.sign_in("ann", "ann")
+  with_slow_turns(() => {
     publish_batches(20)
     _ = accept("ann", publish("tides", "true"))
     expect follow_tides("news") == []
@@ -633,8 +645,7 @@ test "no heartbeat comes before the end of a long replay" {
 const skip = `"skip_withdrawn":true`
 
 test "a replay that leaves everything out only says that it's searching until its end" {
-  scenarios.run(main_with_slow_turns, settings: client.settings, () => {
-    client.sign_in("ann", "ann")
+  with_slow_turns(() => {
     for i in 0..20 {
       _ = accept("ann", retract(accept("ann", publish("large-{i}", "x".repeat(33_000)))))
     }
@@ -649,8 +660,7 @@ test "a replay that leaves everything out only says that it's searching until it
 }
 
 test "nothing is left out that's saved while a subscriber waits for its first turn" {
-  scenarios.run(main_with_slow_turns, settings: client.settings, () => {
-    client.sign_in("ann", "ann")
+  with_slow_turns(() => {
     cursor = accept("ann", publish("tides", "true"))
     expect client.exchange("news", "{client.selecting(skip, cursor)}\n", 1ms) == []
     owls = accept("ann", publish("owls", "false"))
@@ -660,8 +670,7 @@ test "nothing is left out that's saved while a subscriber waits for its first tu
 }
 
 test "a tombstone that fills a batch is sent or left out together with its replacement" {
-  scenarios.run(main_with_slow_turns, settings: client.settings, () => {
-    client.sign_in("ann", "ann")
+  with_slow_turns(() => {
     first = accept("ann", publish("tides", "false"))
     second = accept("ann", correct(first, "true").replace("new figures", "x".repeat(33_000)))
     lines = client.exchange("news", "{client.selecting(skip)}\n", 5s)
@@ -674,14 +683,7 @@ test "a tombstone that fills a batch is sent or left out together with its repla
 
 // ## A long search
 
-// There's one seat, and a reader waits `turn` for each batch.
-fn with_one_seat(turn: Duration, scene: fn()) {
-  settings = client.settings + ["ROOM=2", "TURN_MS={turn.ms()}"]
-  scenarios.run(main_with_slow_turns, settings: settings, () => {
-    sign_in("ann", "ann")
-    scene()
-  })
-}
+fn with_one_seat(turn: Duration, scene: fn()) { with_slow_turns(turn, ["ROOM=2"], scene) }
 
 fn has_a_free_seat() -> Bool {
   lines = subscribe("latecomer")
@@ -856,20 +858,8 @@ test "however slow a search is, it's never silent for over 5 seconds, and its cu
 
 const few_connections = 4
 
-// Like main, but with room for only a few connections.
-fn main_with_little_room() -> u8 {
-  {
-    options = cli.read<Options>("verdicts")
-    tokens = config.tokens_from_env("CHECKERS")
-    limits = listener.Options { ..talk.options, max_connections: few_connections }
-    with saved_state.Store = saved_state_disk.open_in(database, "data") {
-      database.upkeep().run(() => run_listeners(options, tokens, limits))
-    }
-  } catch _ {
-    return 1
-  }
-
-  0
+fn with_little_room(settings: [Text], scene: fn()) {
+  scenarios.run(rigged_main, settings: settings + ["ROOM={few_connections}"], scene)
 }
 
 // What the next client with no token does, unless it's the oldest one's turn to leave.
@@ -890,7 +880,7 @@ fn Stranger.opening(self) -> (Text, List<Text>)? {
 }
 
 test "whatever strangers do with their connections, a fact-checker gets in" (crowd: Crowd) {
-  scenarios.run(main_with_little_room, settings: client.settings, () => {
+  with_little_room(client.settings, () => {
     var served = Deque<Text>()
     for i, stranger in crowd {
       name = "stranger-{i}"
@@ -916,7 +906,7 @@ test "whatever strangers do with their connections, a fact-checker gets in" (cro
 }
 
 test "a fact-checker can correct a verdict right behind any crowd" (crowd: Crowd) {
-  scenarios.run(main_with_little_room, settings: client.both_addresses, () => {
+  with_little_room(client.both_addresses, () => {
     sign_in("ann", "ann")
     id = accept("ann", publish("crime", "false"))
     close("ann")
@@ -1191,27 +1181,8 @@ test "an event that's damaged on the disk is neither served nor dropped" {
   })
 }
 
-// Like main, but with READS=fail, no saved event can be read.
-fn main_with_failing_reads() -> u8 {
-  {
-    options = cli.read<Options>("verdicts")
-    tokens = config.tokens_from_env("CHECKERS")
-    var opened = saved_state_disk.open_in(database, "data")
-
-    // An event's key is a small integer, so it has a zero byte.
-    if Env.get("READS") == "fail" { opened.fail_reads("\0") }
-    with saved_state.Store = edit opened {
-      database.upkeep().run(() => run_listeners(options, tokens, talk.options))
-    }
-  } catch _ {
-    return 1
-  }
-
-  0
-}
-
 test "a row that can't be read isn't taken for a missing one" {
-  scenarios.run(main_with_failing_reads, settings: client.settings, () => {
+  scenarios.run(rigged_main, settings: client.settings, () => {
     sign_in("ann", "ann")
     id = accept("ann", publish("crime", "false"))
     scenarios.send_sigterm()
