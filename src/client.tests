@@ -72,6 +72,14 @@ pub fn ask(connection: Str, request: Str) -> Text {
   exchange(connection, "{request}\n", 10s).join("\n")
 }
 
+// Sends a request, after which the server has to close the connection, and returns the code of the
+// one error that it sent.
+pub fn refusal(connection: Str, request: [u8]) -> Text {
+  reply = write_bytes(connection, concat([request, "\n"]), 1s)
+  expect reply.is_closed()
+  kind(reply.bytes().utf8_lossy())
+}
+
 // Returns the lines that have arrived since the last call.
 pub fn receive(connection: Str) -> List<Text> { exchange(connection, "", 1s) }
 
@@ -89,6 +97,9 @@ pub fn subscription(cursor: Str) -> Text {
 pub fn selecting(selection: Str, cursor: Str = "") -> Text {
   subscription(cursor).replace("}", ",{selection}}")
 }
+
+// A field for `selecting`.
+pub const skip_withdrawn = `"skip_withdrawn":true`
 
 pub fn events(lines: [Text]) -> List<Text> {
   lines.filter(line => kind(line) is not "caught_up" | "searching")

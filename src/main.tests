@@ -1,12 +1,13 @@
 // These tests run the real main on a simulated network, disk and clock.
 import fake_net
 import tasks
-import server/scenarios { close, connect_to, power_loss, set_disk_fault, start, wait, write_bytes }
+import server/scenarios { close, connect_to, set_disk_fault, start, wait, write_bytes }
 import server/slots
 import ./client {
   accept, ask, correct, events, field, ids, kind, kinds, look_up, publish, receive, republish,
-  retract, sign_in, subscribe,
+  refusal, retract, sign_in, skip_withdrawn, subscribe,
 }
+import ./scenes { cut_power_and_restart, editors, restart_on, with_both_addresses, with_server }
 
 with scenarios
 
@@ -37,22 +38,6 @@ fn delay_turns() {
 
   pause = Duration.from_ms(ms)
   while slots.run_when_free("reads", () => 1, forever, () => tasks.sleep(pause)) is some(:woke) {}
-}
-
-// The connections "ann" and "bo" are signed in as those fact-checkers.
-const editors: List<Text> = ["ann", "bo"]
-
-fn with_server(scene: fn()) {
-  scenarios.run(main, settings: client.settings, () => {
-    for name in editors { sign_in(name, name) }
-    scene()
-  })
-}
-
-fn cut_power_and_restart() {
-  power_loss()
-  start([])
-  for name in editors { client.reconnect(name) }
 }
 
 // ## Publishing
@@ -89,10 +74,8 @@ test "a change whose sync fails may have been saved, and sending it again saves 
 
 test "a bad line closes the connection, and the lines after it aren't run" {
   with_server(() => {
-    bad = each(("hello", "bad_request"), ("x".repeat(65_537), "too_long"))
-    reply = write_bytes("bo", "{bad.0}\n{publish("crime", "false")}\n", 1s)
-    expect kind(reply.bytes().utf8_lossy()) == bad.1
-    expect reply.is_closed()
+    (line, code) = each(("hello", "bad_request"), ("x".repeat(65_537), "too_long"))
+    expect refusal("bo", "{line}\n{publish("crime", "false")}") == code
     expect accept("ann", publish("crime", "false")).starts_with("1-")
   })
 }
@@ -108,9 +91,7 @@ test "a verdict with an invisible statement, rating or source is refused, and ad
       correct(id, `\u0000\ufeff`),
     )
 
-    reply = write_bytes("bo", "{request}\n", 1s)
-    expect kind(reply.bytes().utf8_lossy()) == "bad_request"
-    expect reply.is_closed()
+    expect refusal("bo", request) == "bad_request"
     expect ids(subscribe("news")) == [id]
     _ = accept("ann", correct(id, "true"))
   })
@@ -189,9 +170,7 @@ test "a made-up cursor is refused" {
   with_server(() => {
     expect accept("ann", publish("crime", "false")) != "1-00000000"
     cursor = each("1-00000000", "2-00000000", "9223372036854775807-00000000")
-    reply = write_bytes("news", "{client.subscription(cursor)}\n", 1s)
-    expect kind(reply.bytes().utf8_lossy()) == "unknown_cursor"
-    expect reply.is_closed()
+    expect refusal("news", client.subscription(cursor)) == "unknown_cursor"
   })
 }
 
@@ -230,12 +209,6 @@ test "a subscriber can't send requests" {
 }
 
 // ## Restoring a backup
-
-// Restarts the server on the history in this folder, which begins empty if there's none.
-fn restart_on(folder: Str) {
-  start(["--listen", "127.0.0.1:8090", "--data", folder])
-  for name in editors { client.reconnect(name) }
-}
 
 // Stops the server, copies its folder to "backup", and starts it again.
 fn back_up() {
@@ -428,9 +401,7 @@ test "nobody changes the history without a fact-checker's token" {
       ("{client.sign_in_request(client.token("eve"))}\n", "bad_token"),
     )
 
-    reply = write_bytes("stranger", "{opening}{change}\n", 1s)
-    expect kind(reply.bytes().utf8_lossy()) == code
-    expect reply.is_closed()
+    expect refusal("stranger", "{opening}{change}") == code
     expect ids(subscribe("news")) == [id]
   })
 }
@@ -460,8 +431,7 @@ test "a connection that signs in again acts as the later fact-checker, or is clo
     id = accept("ann", publish("crime", "false"))
     expect field(ask("ann", look_up("crime")), "by") == "bo"
 
-    reply = write_bytes("ann", "{client.sign_in_request("wrong")}\n{retract(id)}\n", 1s)
-    expect kind(reply.bytes().utf8_lossy()) == "bad_token" and reply.is_closed()
+    expect refusal("ann", "{client.sign_in_request("wrong")}\n{retract(id)}") == "bad_token"
     expect ids(subscribe("news")) == [id]
   })
 }
@@ -642,8 +612,6 @@ test "no heartbeat comes before the end of a long replay" {
   })
 }
 
-const skip = `"skip_withdrawn":true`
-
 test "a replay that leaves everything out only says that it's searching until its end" {
   with_slow_turns(() => {
     for i in 0..20 {
@@ -651,7 +619,7 @@ test "a replay that leaves everything out only says that it's searching until it
     }
 
     last = accept("ann", retract(accept("ann", publish("tides", "true"))))
-    expect client.follow("news", skip) == []
+    expect client.follow("news", skip_withdrawn) == []
     wait(29s)
     lines = receive("news")
     expect kinds(lines) == List<Text>.filled(4, "searching") + ["caught_up"]
@@ -662,7 +630,7 @@ test "a replay that leaves everything out only says that it's searching until it
 test "nothing is left out that's saved while a subscriber waits for its first turn" {
   with_slow_turns(() => {
     cursor = accept("ann", publish("tides", "true"))
-    expect client.exchange("news", "{client.selecting(skip, cursor)}\n", 1ms) == []
+    expect client.exchange("news", "{client.selecting(skip_withdrawn, cursor)}\n", 1ms) == []
     owls = accept("ann", publish("owls", "false"))
     tombstone = accept("ann", retract(owls))
     expect ids(client.exchange("news", "", 5s)) == [owls, tombstone]
@@ -673,7 +641,7 @@ test "a tombstone that fills a batch is sent or left out together with its repla
   with_slow_turns(() => {
     first = accept("ann", publish("tides", "false"))
     second = accept("ann", correct(first, "true").replace("new figures", "x".repeat(33_000)))
-    lines = client.exchange("news", "{client.selecting(skip)}\n", 5s)
+    lines = client.exchange("news", "{client.selecting(skip_withdrawn)}\n", 5s)
     tombstone = accept("ann", retract(second))
     wait(5s)
     expect ids(lines + receive("news"))[1..] == [second, tombstone]
@@ -930,15 +898,6 @@ test "a fact-checker can correct a verdict right behind any crowd" (crowd: Crowd
 
 // ## The fact-checkers' address
 
-// Like with_server, but "bo" is on the fact-checkers' address.
-fn with_both_addresses(scene: fn()) {
-  scenarios.run(main, settings: client.both_addresses, () => {
-    connect_to("bo", client.checkers_port)
-    for name in editors { sign_in(name, name) }
-    scene()
-  })
-}
-
 test "the fact-checkers' address serves nobody who hasn't signed in" {
   with_both_addresses(() => {
     id = accept("ann", publish("crime", "false"))
@@ -953,9 +912,7 @@ test "the fact-checkers' address serves nobody who hasn't signed in" {
     )
 
     connect_to("stranger", client.checkers_port)
-    reply = write_bytes("stranger", "{request}\n{look_up("crime")}\n", 1s)
-    expect kind(reply.bytes().utf8_lossy()) == code
-    expect reply.is_closed()
+    expect refusal("stranger", "{request}\n{look_up("crime")}") == code
     expect ids(subscribe("news")) == [id]
   })
 }

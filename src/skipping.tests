@@ -3,22 +3,14 @@ import tasks
 import server/scenarios
 import ./client {
   accept, correct, field, follow, ids_by_position, outline, publish, receive, replay, republish,
-  retract, selecting, with_topics,
+  retract, selecting, skip_withdrawn, with_topics,
 }
-import ./main
+import ./scenes { with_both_addresses }
 
 with scenarios
 
-const skip = `"skip_withdrawn":true`
-const health = `"skip_withdrawn":true,"topics":["health"]`
-const science = `"skip_withdrawn":true,"topics":["science"]`
-
-fn with_server(scene: fn()) {
-  scenarios.run(main.main, settings: client.both_addresses, () => {
-    client.sign_in("ann", "ann")
-    scene()
-  })
-}
+const skipping_health = `"skip_withdrawn":true,"topics":["health"]`
+const skipping_science = `"skip_withdrawn":true,"topics":["science"]`
 
 // The next three build one history in stages. Each returns all its ids so far, by position.
 // This one publishes 1 to 4, retracts 3 (5), corrects 1 (6, 7) and corrects 7 (8, 9).
@@ -53,16 +45,16 @@ fn save_all_sixteen() -> List<Text> {
 }
 
 test "a replay has the verdicts that stand, and the tombstone before each replacement" {
-  with_server(() => {
+  with_both_addresses(() => {
     id = correct_flu_twice()
-    lines = follow("news", skip)
+    lines = follow("news", skip_withdrawn)
     expect outline(lines) == "2 4 8 9 [9]"
     expect field(lines[2], "withdraws") == id[7] and field(lines[2], "reason") == "new figures"
   })
 }
 
 test "with the switch off, a subscriber gets the whole feed and no cursor" {
-  with_server(() => {
+  with_both_addresses(() => {
     _ = correct_flu_twice()
     lines = client.send_all([
       each(
@@ -77,47 +69,46 @@ test "with the switch off, a subscriber gets the whole feed and no cursor" {
 }
 
 test "a tombstone is left out if its verdict is, and its replacement isn't selected" {
-  with_server(() => {
+  with_both_addresses(() => {
     _ = move_clinics(correct_flu_twice())
-    expect replay(health) == "8 9 [11]"
-    expect replay(science) == "10 11 [11]"
+    expect replay(skipping_health) == "8 9 [11]"
+    expect replay(skipping_science) == "10 11 [11]"
     expect replay(`"skip_withdrawn":true,"claims":["moon"]`) == "[11]"
   })
 }
 
 test "the switch works from a cursor, after a restart, and on the fact-checkers' address" {
-  with_server(() => {
+  with_both_addresses(() => {
     id = save_all_sixteen()
     scenarios.kill()
     scenarios.start([])
-    expect replay(skip, id[11]) == "14 [16]"
-    expect replay(skip) == "2 8 9 10 11 14 [16]"
+    expect replay(skip_withdrawn, id[11]) == "14 [16]"
+    expect replay(skip_withdrawn) == "2 8 9 10 11 14 [16]"
     for made_up in ["11-00000000", "9223372036854775807-00000000"] {
-      expect replay(skip, made_up) == "unknown_cursor"
+      expect replay(skip_withdrawn, made_up) == "unknown_cursor"
     }
 
-    scenarios.connect_to("bo", client.checkers_port)
-    client.sign_in("bo", "bo")
-    expect outline(follow("bo", skip)) == "2 8 9 10 11 14 [16]"
+    client.reconnect("bo")
+    expect outline(follow("bo", skip_withdrawn)) == "2 8 9 10 11 14 [16]"
   })
 }
 
 test "a subscriber is told of the withdrawal of each verdict up to its cursor" {
-  with_server(() => {
+  with_both_addresses(() => {
     id = save_all_sixteen()
-    expect replay(skip, id[2]) == "6 8 9 10 11 14 [16]"
-    expect replay(skip, id[3]) == "5 6 8 9 10 11 14 [16]"
-    expect replay(skip, id[6]) == "8 9 10 11 14 [16]"
-    expect replay(skip, id[8]) == "9 10 11 14 [16]"
-    expect replay(skip, id[12]) == "13 14 [16]"
-    expect replay(health, id[4]) == "6 8 9 10 [16]"
+    expect replay(skip_withdrawn, id[2]) == "6 8 9 10 11 14 [16]"
+    expect replay(skip_withdrawn, id[3]) == "5 6 8 9 10 11 14 [16]"
+    expect replay(skip_withdrawn, id[6]) == "8 9 10 11 14 [16]"
+    expect replay(skip_withdrawn, id[8]) == "9 10 11 14 [16]"
+    expect replay(skip_withdrawn, id[12]) == "13 14 [16]"
+    expect replay(skipping_health, id[4]) == "6 8 9 10 [16]"
   })
 }
 
 test "a verdict that's published and retracted after the subscription began is sent" {
-  with_server(() => {
+  with_both_addresses(() => {
     id = save_all_sixteen()
-    expect outline(follow("news", skip, id[11])) == "14 [16]"
+    expect outline(follow("news", skip_withdrawn, id[11])) == "14 [16]"
     _ = accept("ann", retract(accept("ann", publish("owls", "false"))))
     expect outline(receive("news")) == "17 [17] 18 [18]"
     expect outline(client.exchange("news", "", 16s)) == "[18]"
@@ -125,11 +116,13 @@ test "a verdict that's published and retracted after the subscription began is s
 }
 
 test "with the switch on, caught_up has no cursor while the history is empty" {
-  with_server(() => { expect follow("news", skip) == [`{"type":"caught_up"}`] })
+  with_both_addresses(() => {
+    expect follow("news", skip_withdrawn) == [`{"type":"caught_up"}`]
+  })
 }
 
 test "the switch has to be true, false or null, and doesn't excuse an empty selection" {
-  with_server(() => {
+  with_both_addresses(() => {
     for value in [`"yes"`, `"true"`, "1", "0", "[]", `true,"topics":[]`] {
       expect replay("\"skip_withdrawn\":{value}") == "bad_request"
     }
@@ -139,11 +132,11 @@ test "the switch has to be true, false or null, and doesn't excuse an empty sele
 // ## Changes during a replay
 
 test "a stalled replay sends all that's saved meanwhile, so no withdrawn verdict stays on display" {
-  with_server(() => {
+  with_both_addresses(() => {
     // The network holds only the first few of these for a client that isn't reading.
     large = List.filled_by(8, i => accept("ann", publish("large-{i}", "x".repeat(33_000))))
     _ = accept("ann", retract(large[1]))
-    _ = client.exchange("news", "{selecting(skip)}\n", 0s)
+    _ = client.exchange("news", "{selecting(skip_withdrawn)}\n", 0s)
     scenarios.wait(1s)
 
     // Verdict 1 has been sent by now, and 7 and 8 haven't.
@@ -155,14 +148,14 @@ test "a stalled replay sends all that's saved meanwhile, so no withdrawn verdict
 }
 
 test "whatever the order of two editors and a subscriber, it's left showing just what stands" {
-  with_server(() => {
+  with_both_addresses(() => {
     id = correct_flu_twice()
-    client.sign_in("bo", "bo")
+    client.sign_in("editor", "bo")
     (_, _, first) = simulate(only: [], () => {
       tasks.all(
         () => accept("ann", correct(id[9], "false")),
-        () => accept("bo", retract(id[2])),
-        () => follow("news", skip),
+        () => accept("editor", retract(id[2])),
+        () => follow("news", skip_withdrawn),
       )
     })
 

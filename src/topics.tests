@@ -1,20 +1,14 @@
 // Scenes in which verdicts have topics, and newsrooms follow some of the feed.
 import json
-import server/scenarios { wait, write_bytes }
+import server/scenarios { wait }
 import ./client {
   accept, ask, correct, field, follow, ids, ids_by_position, kind, look_up, outline, publish,
-  receive, replay, republish, retract, selecting, subscribe, topics_of, whole_feed, with_topics,
+  receive, refusal, replay, republish, retract, selecting, subscribe, topics_of, whole_feed,
+  with_topics,
 }
-import ./main
+import ./scenes { with_both_addresses }
 
 with scenarios
-
-fn with_server(scene: fn()) {
-  scenarios.run(main.main, settings: client.both_addresses, () => {
-    client.sign_in("ann", "ann")
-    scene()
-  })
-}
 
 // The next three build one history in stages. Each returns all its ids so far, by position.
 fn publish_four() -> List<Text> {
@@ -43,7 +37,7 @@ fn clear_clinics_and_republish_flu(id: [Text]) -> List<Text> {
 // ## Giving topics
 
 test "a verdict has the topics that it was given, and a correction keeps them unless it has its own" {
-  with_server(() => {
+  with_both_addresses(() => {
     _ = clear_clinics_and_republish_flu(move_flu_and_retract_it(publish_four()))
     feed = whole_feed()
     topics = feed.map(line => topics_of(line))
@@ -56,7 +50,7 @@ test "a verdict has the topics that it was given, and a correction keeps them un
 }
 
 test "null topics are the same as none given" {
-  with_server(() => {
+  with_both_addresses(() => {
     eight = `["h","g","f","e","d","c","b","a"]`
     _ = accept("ann", with_topics(publish("moon", "false"), "null"))
     id = accept("ann", with_topics(publish("flu", "false"), eight))
@@ -66,7 +60,7 @@ test "null topics are the same as none given" {
 }
 
 test "a change with bad topics is refused, and adds no event" {
-  with_server(() => {
+  with_both_addresses(() => {
     id = publish_four()
     topics = each(
       `["Health"]`,
@@ -79,8 +73,7 @@ test "a change with bad topics is refused, and adds no event" {
     )
 
     request = with_topics(each(publish("tides", "true"), correct(id[2], "true")), topics)
-    reply = write_bytes("ann", "{request}\n", 1s)
-    expect kind(reply.bytes().utf8_lossy()) == "bad_request" and reply.is_closed()
+    expect refusal("ann", request) == "bad_request"
     expect ids(subscribe("news")) == id[1..]
   })
 }
@@ -91,7 +84,7 @@ const health = `"topics":["health"]`
 const science = `"topics":["science"]`
 
 test "a selection gets the verdicts with its topics or claims, once each" {
-  with_server(() => {
+  with_both_addresses(() => {
     _ = publish_four()
     expect replay(health) == "1 4 [4]"
     expect replay(`"topics":["economy","health","health"]`) == "1 2 4 [4]"
@@ -102,7 +95,7 @@ test "a selection gets the verdicts with its topics or claims, once each" {
 }
 
 test "without a selection, a subscriber gets the whole feed and no cursor" {
-  with_server(() => {
+  with_both_addresses(() => {
     _ = publish_four()
     request = each(client.subscription(""), selecting(`"topics":null`), selecting(`"claims":null`))
     lines = client.send_all([request])
@@ -111,7 +104,7 @@ test "without a selection, a subscriber gets the whole feed and no cursor" {
 }
 
 test "a tombstone goes to the topics on both sides of it, whether it's live or replayed" {
-  with_server(() => {
+  with_both_addresses(() => {
     id = publish_four()
     (selection, live, replayed) = each(
       (health, "5 6 [6] 7 [8]", "5 6 7 [9]"),
@@ -129,7 +122,7 @@ test "a tombstone goes to the topics on both sides of it, whether it's live or r
 }
 
 test "any event's id is a cursor for any selection, after a restart too" {
-  with_server(() => {
+  with_both_addresses(() => {
     id = move_flu_and_retract_it(publish_four())
     scenarios.kill()
     scenarios.start([])
@@ -141,7 +134,7 @@ test "any event's id is a cursor for any selection, after a restart too" {
 }
 
 test "a verdict that has lost its topics only goes to those who follow its claim" {
-  with_server(() => {
+  with_both_addresses(() => {
     id = clear_clinics_and_republish_flu(move_flu_and_retract_it(publish_four()))
     expect replay(`"topics":["economy"]`, id[9]) == "10 [12]"
     expect replay(science, id[9]) == "[12]"
@@ -150,7 +143,7 @@ test "a verdict that has lost its topics only goes to those who follow its claim
 }
 
 test "a short replay has no searching line, and nor does the quiet after it" {
-  with_server(() => {
+  with_both_addresses(() => {
     _ = accept("ann", with_topics(publish("flu", "false"), `["health"]`))
     _ = accept("ann", publish("rent", "false"))
     expect outline(follow("desk", health)) == "1 [2]"
@@ -162,14 +155,12 @@ test "a short replay has no searching line, and nor does the quiet after it" {
 }
 
 test "caught_up has no cursor while the history is empty" {
-  with_server(() => { expect follow("news", health) == [`{"type":"caught_up"}`] })
+  with_both_addresses(() => { expect follow("news", health) == [`{"type":"caught_up"}`] })
 }
 
 test "a fact-checker can follow a selection on their own address" {
-  with_server(() => {
+  with_both_addresses(() => {
     _ = publish_four()
-    scenarios.connect_to("bo", client.checkers_port)
-    client.sign_in("bo", "bo")
     expect outline(follow("bo", health)) == "1 4 [4]"
   })
 }
@@ -179,7 +170,7 @@ fn repeated(name: Str, count: Size, item: Text) -> Text {
 }
 
 test "a selection has to name something, and at most 64 topics and 1,000 claims" {
-  with_server(() => {
+  with_both_addresses(() => {
     _ = publish_four()
     largest = "{repeated("topics", 64, "housing")},{repeated("claims", 1000, "moon")}"
     expect replay(largest) == "2 3 [4]"
@@ -199,7 +190,7 @@ test "a selection has to name something, and at most 64 topics and 1,000 claims"
 }
 
 test "events that are passed over cause no message, and don't put off the heartbeat" {
-  with_server(() => {
+  with_both_addresses(() => {
     _ = clear_clinics_and_republish_flu(move_flu_and_retract_it(publish_four()))
     since = scenarios.checkpoint()
     expect outline(follow("news", `"claims":["tides"]`)) == "[12]"
