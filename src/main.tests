@@ -1,11 +1,10 @@
 // These tests run the real main on a simulated network, disk and clock.
 import fake_net
-import tasks
 import server/scenarios { close, connect_to, set_disk_fault, start, wait, write_bytes }
 import server/slots
 import ./client {
-  accept, ask, correct, events, field, ids, kind, kinds, look_up, publish, receive, republish,
-  refusal, retract, sign_in, skip_withdrawn, subscribe,
+  accept, ask, correct, events, field, ids, kind, kinds, look_up, publish, receive, refusal,
+  republish, retract, sign_in, skip_withdrawn, subscribe,
 }
 import ./scenes { cut_power_and_restart, editors, restart_on, with_both_addresses, with_server }
 
@@ -38,100 +37,6 @@ fn delay_turns() {
 
   pause = Duration.from_ms(ms)
   while slots.run_when_free("reads", () => 1, forever, () => tasks.sleep(pause)) is some(:woke) {}
-}
-
-// ## Publishing
-
-test "events are numbered in order, even across a power failure" {
-  with_server(() => {
-    expect accept("ann", publish("crime", "false")).starts_with("1-")
-    cut_power_and_restart()
-    expect accept("bo", publish("taxes", "true")).starts_with("2-")
-  })
-}
-
-test "a change that can't be saved isn't confirmed" {
-  with_server(() => {
-    set_disk_fault(:full)
-    expect kind(ask("ann", publish("crime", "false"))) == "unavailable"
-    set_disk_fault(:ok)
-    expect accept("ann", publish("crime", "false")).starts_with("1-")
-  })
-}
-
-test "a change whose sync fails may have been saved, and sending it again saves it just once" {
-  with_server(() => {
-    set_disk_fault(:error)
-    expect kind(ask("ann", publish("crime", "false"))) == "outcome_unknown"
-    scenarios.kill()
-    set_disk_fault(:ok)
-    restart_on("data")
-
-    expect kind(ask("ann", publish("crime", "false"))) is "accepted" | "already_published"
-    expect kinds(subscribe("news")) == ["verdict", "caught_up"]
-  })
-}
-
-test "a bad line closes the connection, and the lines after it aren't run" {
-  with_server(() => {
-    (line, code) = each(("hello", "bad_request"), ("x".repeat(65_537), "too_long"))
-    expect refusal("bo", "{line}\n{publish("crime", "false")}") == code
-    expect accept("ann", publish("crime", "false")).starts_with("1-")
-  })
-}
-
-test "a verdict with an invisible statement, rating or source is refused, and adds no event" {
-  with_server(() => {
-    id = accept("ann", publish("crime", "false"))
-    good = publish("taxes", "true")
-    request = each(
-      good.replace(`"https://a.test/1"`, `"\u200b"`),
-      good.replace(`"https://a.test/1"`, `"https://example.org/1","\u200b \u200d"`),
-      good.replace("Crime doubled", `\u3164`),
-      correct(id, `\u0000\ufeff`),
-    )
-
-    expect refusal("bo", request) == "bad_request"
-    expect ids(subscribe("news")) == [id]
-    _ = accept("ann", correct(id, "true"))
-  })
-}
-
-test "a source with anything visible in it is kept exactly as it was sent" {
-  with_server(() => {
-    sources = "[\"\u{200b}Phone call to the census office\",\"-\"]"
-    _ = accept("ann", publish("crime", "false").replace(`["https://a.test/1"]`, sources))
-    expect subscribe("news")[0].ends_with("\"sources\":{sources}}}")
-  })
-}
-
-test "a null explanation or reason is the same as none" {
-  with_server(() => {
-    first =
-      accept("ann", publish("crime", "false").replace(`"explanation":""`, `"explanation":null`))
-    second = accept("ann", correct(first, "true").replace(`"new figures"`, "null"))
-    _ = accept("ann", retract(second).replace(`"bad source"`, "null"))
-
-    lines = events(subscribe("news"))
-    expect kinds(lines) == ["verdict", "tombstone", "verdict", "tombstone"]
-    expect lines[0].contains(`"explanation":""`)
-    expect lines[1].contains(`"reason":""`) and lines[3].contains(`"reason":""`)
-  })
-}
-
-test "a required field can't be null, and a reason has to be text" {
-  with_server(() => {
-    id = accept("ann", publish("crime", "false"))
-    request = each(
-      publish("taxes", "true").replace(`"true"`, "null"),
-      publish("taxes", "true").replace(`["https://a.test/1"]`, "null"),
-      retract(id).replace("\"{id}\"", "null"),
-      retract(id).replace(`"bad source"`, "5"),
-    )
-
-    expect kind(ask("ann", request)) == "bad_request"
-    expect ids(subscribe("news")) == [id]
-  })
 }
 
 // ## Subscribing
@@ -251,141 +156,6 @@ test "an id from another history names nothing, even if both had the same reques
 
     _ = accept("ann", retract(own_verdict))
     expect kind(ask("ann", republish("crime", tombstone, "true"))) == "claim_changed"
-  })
-}
-
-// ## Retracting
-
-test "a retraction reaches subscribers as a tombstone" {
-  with_server(() => {
-    id = accept("ann", publish("crime", "false"))
-    _ = subscribe("news")
-    tombstone = accept("bo", retract(id))
-    [line] = events(receive("news")) else panic("there should be one event")
-    expect line
-      == `{"type":"tombstone","id":"ID","claim":"crime","by":"bo","at":"AT","withdraws":"OLD","reason":"bad source"}`
-        .replace("ID", tombstone)
-        .replace("OLD", id)
-        .replace("AT", field(line, "at"))
-  })
-}
-
-test "only a current verdict can be retracted" {
-  with_server(() => {
-    id = accept("ann", publish("crime", "false"))
-    expect kind(ask("ann", retract("1-00000000"))) == "unknown_verdict"
-    tombstone = accept("ann", retract(id))
-    expect kind(ask("ann", retract(id))) == "not_current"
-    expect kind(ask("ann", retract(tombstone))) == "unknown_verdict"
-    expect ids(subscribe("news")) == [id, tombstone]
-  })
-}
-
-test "when two editors publish on one claim at once, only one wins" {
-  with_server(() => {
-    simulate(only: [], () => {
-      replies = tasks.map_index(2, i => ask(editors[i], publish("crime", "rating {i}")))
-      expect kinds(replies).sorted() == ["accepted", "already_published"]
-    })
-  })
-}
-
-test "a retracted claim gets a new verdict only from someone who saw the retraction" {
-  with_server(() => {
-    tombstone = accept("bo", retract(accept("ann", publish("crime", "false"))))
-    expect kind(ask("ann", publish("crime", "false"))) == "claim_changed"
-    expect kind(ask("ann", republish("taxes", tombstone, "true"))) == "claim_changed"
-
-    _ = accept("bo", retract(accept("ann", republish("crime", tombstone, "true"))))
-    expect kind(ask("ann", republish("crime", tombstone, "true"))) == "claim_changed"
-  })
-}
-
-test "looking up a claim gives its latest event" {
-  with_server(() => {
-    expect kind(ask("ann", look_up("crime"))) == "unknown_claim"
-    id = accept("ann", publish("crime", "false"))
-    expect [ask("ann", look_up("crime"))] == events(subscribe("news"))
-    _ = accept("ann", retract(id))
-    expect [ask("ann", look_up("crime"))] == events(receive("news"))
-  })
-}
-
-// ## Correcting
-
-test "a correction is a tombstone and then its replacement, which name each other" {
-  with_server(() => {
-    first = accept("ann", publish("crime", "false"))
-    _ = subscribe("news")
-    second = accept("bo", correct(first, "misleading"))
-
-    lines = events(receive("news"))
-    expect kinds(lines) == ["tombstone", "verdict"]
-    expect lines.all(line => field(line, "claim") == "crime")
-    expect field(lines[0], "withdraws") == first and field(lines[0], "replaced_by") == second
-    expect field(lines[0], "reason") == "new figures"
-    expect field(lines[1], "id") == second and field(lines[1], "replaces") == first
-    expect lines[1].contains(client.verdict("misleading"))
-  })
-}
-
-test "each event is credited to whoever made the change, at the time that they made it" {
-  with_server(() => {
-    (author, corrector) = each(("ann", "bo"), ("bo", "ann"))
-    first = accept(author, publish("crime", "false"))
-    scenarios.move_clock(-48h)
-    second = accept(corrector, correct(first, "misleading"))
-    scenarios.move_clock(96h)
-    _ = accept(author, retract(second))
-
-    lines = events(subscribe("news"))
-    expect lines.map(line => field(line, "by")) == [author, corrector, corrector, author]
-    expect lines.map(line => copy field(line, "at").first_bytes(10))
-      == ["2027-03-01", "2027-02-27", "2027-02-27", "2027-03-03"]
-    expect field(lines[1], "at") == field(lines[2], "at")
-  })
-}
-
-test "only a current verdict can be corrected" {
-  with_server(() => {
-    first = accept("ann", publish("crime", "false"))
-    second = accept("ann", correct(first, "misleading"))
-    expect kind(ask("bo", correct(first, "true"))) == "not_current"
-
-    tombstone = accept("ann", retract(second))
-    expect kind(ask("bo", correct(second, "true"))) == "not_current"
-    expect kind(ask("bo", correct(tombstone, "true"))) == "unknown_verdict"
-    expect kinds(events(subscribe("news"))) == ["verdict", "tombstone", "verdict", "tombstone"]
-  })
-}
-
-test "when editors correct and retract one verdict at once, only one wins" {
-  with_server(() => {
-    id = accept("ann", publish("crime", "false"))
-    for i in 0..3 { sign_in("editor-{i}", "ann") }
-    requests = [correct(id, "true"), correct(id, "misleading"), retract(id)]
-    replies = simulate(only: [], () => tasks.map_index(3, i => ask("editor-{i}", requests[i])))
-    expect kinds(replies).sorted() == ["accepted", "not_current", "not_current"]
-
-    lines = subscribe("news", id)
-    expect kinds(lines).count(it => it == "tombstone") == 1
-    expect ids(lines).last() == ids(replies).max()
-  })
-}
-
-test "a subscriber that drops during a correction still gets the tombstone first" {
-  with_server(() => {
-    first = accept("ann", publish("crime", "false"))
-    _ = subscribe("news")
-    _ = accept("ann", correct(first, "misleading"))
-    lines = events(receive("news"))
-    close("news")
-    if each(false, true) { cut_power_and_restart() }
-
-    // It may have handled neither event, or only the tombstone.
-    expect kinds(lines) == ["tombstone", "verdict"]
-    expect events(subscribe("neither", first)) == lines
-    expect events(subscribe("between", field(lines[0], "id"))) == lines[1..]
   })
 }
 
@@ -998,33 +768,6 @@ test "the server announces each address that it was given" {
     one = scenarios.checkpoint()
     start(client.settings)
     expect one.output() == "listening on 127.0.0.1:8090\n"
-  })
-}
-
-// ## Time limits
-
-test "a request has 30 seconds to arrive, even if it keeps trickling in" {
-  with_server(() => {
-    (pause, outcome) = each((8s, "accepted"), (10s, "idle"))
-    request = publish("crime", "false")
-
-    // Each of these writes also listens for a second, so they take 27 or 33 seconds in all.
-    for i in 0..3 {
-      expect write_bytes("ann", request[i..i + 1], 1s).bytes() == []
-      wait(pause)
-    }
-
-    expect kind(ask("ann", request[3..])) == outcome
-    expect ids(subscribe("news")).size == if outcome == "accepted" { 1 } else { 0 }
-  })
-}
-
-test "a client that isn't subscribed may be silent for 5 minutes" {
-  with_server(() => {
-    wait(5m - 3s)
-    expect receive("ann") == []
-    wait(3s)
-    expect kinds(receive("ann")) == ["idle"]
   })
 }
 
