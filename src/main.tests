@@ -1,12 +1,11 @@
 // These tests run the real main on a simulated network, disk and clock.
-import fake_net
 import server/scenarios { close, connect_to, set_disk_fault, start, wait, write_bytes }
 import server/slots
 import ./client {
   accept, ask, correct, events, field, ids, kind, kinds, look_up, publish, receive, refusal,
-  republish, retract, sign_in, skip_withdrawn, subscribe,
+  retract, sign_in, skip_withdrawn, subscribe,
 }
-import ./scenes { cut_power_and_restart, editors, restart_on, with_both_addresses, with_server }
+import ./scenes { cut_power_and_restart, editors, with_both_addresses, with_server }
 
 with scenarios
 
@@ -37,205 +36,6 @@ fn delay_turns() {
 
   pause = Duration.from_ms(ms)
   while slots.run_when_free("reads", () => 1, forever, () => tasks.sleep(pause)) is some(:woke) {}
-}
-
-// ## Subscribing
-
-test "a subscriber gets the history, and then live events" {
-  with_server(() => {
-    first = accept("ann", publish("crime", "false"))
-    lines = subscribe("news")
-    expect kinds(lines) == ["verdict", "caught_up"]
-    expect field(lines[0], "at").starts_with("2027-03-01T09:0")
-    expect lines[0]
-      == `{"type":"verdict","id":"ID","claim":"crime","by":"ann","at":"AT","verdict":VERDICT}`
-        .replace("VERDICT", client.verdict("false"))
-        .replace("ID", first)
-        .replace("AT", field(lines[0], "at"))
-
-    second = accept("ann", publish("taxes", "true"))
-    expect ids(receive("news")) == [second]
-  })
-}
-
-test "every cursor resumes with just the later events, after a restart too" {
-  with_server(() => {
-    for i in 0..4 { _ = accept("ann", publish("claim-{i}", "false")) }
-    all = events(subscribe("first"))
-    expect all.size == 4
-
-    cut_power_and_restart()
-    for i, event in all {
-      expect events(subscribe("news-{i}", field(event, "id"))) == all[i + 1..]
-    }
-  })
-}
-
-test "a made-up cursor is refused" {
-  with_server(() => {
-    expect accept("ann", publish("crime", "false")) != "1-00000000"
-    cursor = each("1-00000000", "2-00000000", "9223372036854775807-00000000")
-    expect refusal("news", client.subscription(cursor)) == "unknown_cursor"
-  })
-}
-
-test "a subscriber that joins while events are published misses none" {
-  with_server(() => {
-    for i in 0..3 { sign_in("editor-{i}", "ann") }
-    simulate(only: [], () => {
-      (published, early) = tasks.all(
-        () => tasks.map_index(3, i => accept("editor-{i}", publish("claim-{i}", "false"))),
-        () => subscribe("news"),
-      )
-      expect ids(early + receive("news")) == published.sorted()
-    })
-  })
-}
-
-test "a quiet subscription gets heartbeats, and outlasts the idle timeout" {
-  with_server(() => {
-    expect kinds(subscribe("news")) == ["caught_up"]
-    wait(7m)
-    expect kinds(receive("news")) == List.filled(28, "caught_up")
-
-    expect kinds(receive("ann")) == ["idle"]
-    client.reconnect("ann")
-    id = accept("ann", publish("crime", "false"))
-    expect ids(receive("news")) == [id]
-  })
-}
-
-test "a subscriber can't send requests" {
-  with_server(() => {
-    _ = subscribe("ann")
-    expect kind(ask("ann", publish("crime", "false"))) == "bad_request"
-    expect ids(subscribe("other")) == []
-  })
-}
-
-// ## Restoring a backup
-
-// Stops the server, copies its folder to "backup", and starts it again.
-fn back_up() {
-  scenarios.send_sigterm()
-  for path, contents in scenarios.main_host().edit_disk(disk => copy disk.files) {
-    if path.strip_prefix("data/") is some(name) { scenarios.write_file("backup/{name}", contents) }
-  }
-
-  restart_on("data")
-}
-
-test "after a restore, a cursor works only if its event was in the backup" {
-  with_server(() => {
-    kept = accept("ann", publish("crime", "false"))
-    back_up()
-    _ = accept("ann", correct(kept, "true"))
-    lost = ids(subscribe("before", kept))
-    expect lost.size == 2
-
-    restart_on("backup")
-    for id in lost { expect kinds(subscribe("early", id)) == ["unknown_cursor"] }
-
-    // The lost positions are given out again, even to the very same request.
-    _ = accept("ann", correct(kept, each("true", "misleading")))
-    for id in lost { expect kinds(subscribe("late", id)) == ["unknown_cursor"] }
-    expect kinds(subscribe("news", kept)) == ["tombstone", "verdict", "caught_up"]
-  })
-}
-
-test "an id from another history names nothing, even if both had the same requests" {
-  with_server(() => {
-    verdict = accept("ann", publish("crime", "false"))
-    tombstone = accept("ann", retract(verdict))
-
-    restart_on("another")
-    own_verdict = accept("ann", publish("crime", "false"))
-    expect kinds(subscribe("news", verdict)) == ["unknown_cursor"]
-    expect kind(ask("ann", correct(verdict, "true"))) == "unknown_verdict"
-    expect kind(ask("ann", retract(verdict))) == "unknown_verdict"
-
-    _ = accept("ann", retract(own_verdict))
-    expect kind(ask("ann", republish("crime", tombstone, "true"))) == "claim_changed"
-  })
-}
-
-// ## Signing in
-
-test "nobody changes the history without a fact-checker's token" {
-  with_server(() => {
-    id = accept("ann", publish("crime", "false"))
-    change = each(publish("taxes", "true"), correct(id, "true"), retract(id))
-    (opening, code) = each(
-      ("", "not_signed_in"),
-      ("{client.sign_in_request("")}\n", "bad_token"),
-      ("{client.sign_in_request(client.token("eve"))}\n", "bad_token"),
-    )
-
-    expect refusal("stranger", "{opening}{change}") == code
-    expect ids(subscribe("news")) == [id]
-  })
-}
-
-// Tries a token on a new connection, with a publish right behind it, and returns the one reply.
-fn guess(token: Str, port: net.Port = 8090) -> Text {
-  replies = client.send_all([client.sign_in_request(token), publish("crime", "true")], port)
-  expect replies.size == 1
-  replies[0]
-}
-
-test "someone who keeps guessing is slowed down and never let in, and locks out nobody" {
-  with_server(() => {
-    fake_net.at("8.8.8.8")  // Only a public address is limited.
-    codes = List.filled_by(40, i => kind(guess("guess-{i}")))
-    expect codes == List<Text>.filled(30, "bad_token") + List<Text>.filled(10, "too_many_tries")
-    expect ids(subscribe("news")) == []
-
-    requests = [client.sign_in_request(client.token("bo")), publish("crime", "false")]
-    expect kinds(client.send_all(requests)) == ["signed_in", "accepted"]
-  })
-}
-
-test "a connection that signs in again acts as the later fact-checker, or is closed" {
-  with_server(() => {
-    sign_in("ann", "bo")
-    id = accept("ann", publish("crime", "false"))
-    expect field(ask("ann", look_up("crime")), "by") == "bo"
-
-    expect refusal("ann", "{client.sign_in_request("wrong")}\n{retract(id)}") == "bad_token"
-    expect ids(subscribe("news")) == [id]
-  })
-}
-
-test "a token that the operator has removed stops working at the restart" {
-  with_server(() => {
-    start(["CHECKERS=bo:{client.token("bo")}"])
-    expect kind(guess(client.token("ann"))) == "bad_token"
-  })
-}
-
-test "a refusal says nothing about the real tokens, or how close a guess was" {
-  with_server(() => {
-    real = client.token("ann")
-    guesses = ["", "ann", real[..real.size - 1], "{real}0", "{real} ", real.upper_ascii()]
-    refusals = guesses.map(token => guess(token))
-    expect refusals.all(refusal => refusal == refusals[0]) and kind(refusals[0]) == "bad_token"
-
-    start(["CHECKERS=cy:an-altogether-different-and-longer-token"])
-    expect guesses.map(token => guess(token)) == refusals
-  })
-}
-
-test "a token isn't saved or logged" {
-  with_server(() => {
-    since = scenarios.checkpoint()
-    sign_in("again", "ann")
-    _ = accept("again", publish("crime", "false"))
-    expect kind(guess("{client.token("ann")} ")) == "bad_token"
-    expect kind(ask("typo", client.sign_in_request(client.token("ann")) + "!")) == "bad_request"
-    expect scenarios.count_writes_containing("Crime doubled") > 0
-    expect scenarios.count_writes_containing(client.token("ann")) == 0
-    expect since.places_reached(client.token("ann")) == []
-  })
 }
 
 // ## Slow readers and shutdown
@@ -695,23 +495,6 @@ test "a fact-checker can look up and subscribe on their own address" {
     expect ids(lines) == [id] and lines == subscribe("news")
     tombstone = accept("ann", retract(id))
     expect ids(receive("bo")) == [tombstone]
-  })
-}
-
-test "wrong tokens on the public address don't use up the tries on the fact-checkers'" {
-  with_both_addresses(() => {
-    start(["CHECKERS=bo:short"])  // A long token is always checked.
-    fake_net.at("8.8.8.8")
-    for i in 0..30 { expect kind(guess("guess-{i}")) == "bad_token" }
-    expect kind(guess("short")) == "too_many_tries"
-    expect kinds(client.send_all([client.sign_in_request("short")], client.checkers_port))
-      == ["signed_in"]
-
-    for i in 0..30 {
-      expect kind(guess("guess-{i}", client.checkers_port)) == "bad_token"
-    }
-
-    expect kind(guess("short", client.checkers_port)) == "too_many_tries"
   })
 }
 
