@@ -1,11 +1,11 @@
 // These tests run the real main on a simulated network, disk and clock.
-import server/scenarios { close, connect_to, set_disk_fault, start, wait, write_bytes }
+import server/scenarios { close, connect_to, start, wait, write_bytes }
 import server/slots
 import ./client {
   accept, ask, correct, events, field, ids, kind, kinds, look_up, publish, receive, refusal,
   retract, sign_in, skip_withdrawn, subscribe,
 }
-import ./scenes { cut_power_and_restart, editors, with_both_addresses, with_server }
+import ./scenes { editors, with_both_addresses }
 
 with scenarios
 
@@ -36,101 +36,6 @@ fn delay_turns() {
 
   pause = Duration.from_ms(ms)
   while slots.run_when_free("reads", () => 1, forever, () => tasks.sleep(pause)) is some(:woke) {}
-}
-
-// ## Slow readers and shutdown
-
-// Publishes far more than the network holds for a client that isn't reading, and returns the ids.
-fn publish_large_verdicts() -> List<Text> {
-  List.filled_by(12, i => accept("ann", publish("claim-{i}", "x".repeat(20_000))))
-}
-
-test "a subscriber that stops reading holds up nobody, and later gets everything" {
-  with_server(() => {
-    for name in ["slow", "fast"] { _ = subscribe(name) }
-    since = scenarios.checkpoint()
-    published = publish_large_verdicts()
-    expect ids(receive("fast")) == published
-    expect scenarios.checkpoint().at - since.at < 3000
-
-    wait(57s)
-    expect ids(receive("slow")) == published
-  })
-}
-
-test "a fact-checker who stops reading, or stops partway through a request, holds up nobody" {
-  with_server(() => {
-    _ = accept("ann", publish("large", "x".repeat(60_000)))
-    unread = List.filled(5, [look_up("large"), publish("taxes", "true")].join("\n"))
-    stalled = client.open([client.sign_in_request(client.token("bo"))] + unread)
-    _ = write_bytes("bo", publish("rent", "true").first_bytes(40), 1s)
-
-    since = scenarios.checkpoint()
-    id = accept("ann", publish("crime", "false"))
-    expect ids(subscribe("news")).last() == id
-    expect scenarios.checkpoint().at - since.at < 1000
-    Net.close(stalled)
-  })
-}
-
-test "a subscriber that closes its sending side gets all up to caught_up, and is then closed" {
-  with_server(() => {
-    published = publish_large_verdicts()
-    lines = client.send_all([client.subscription(published[0])])
-    expect ids(lines) == published[1..]
-    expect lines.size == published.size and kinds(lines).last() == "caught_up"
-  })
-}
-
-test "a subscriber that reads nothing for a minute is dropped, and can resume" {
-  with_server(() => {
-    _ = subscribe("slow")
-    published = publish_large_verdicts()
-    wait(61s)
-    handled = ids(receive("slow"))
-    expect handled.size < published.size
-    expect handled + ids(subscribe("again", handled.last() else "")) == published
-  })
-}
-
-test "a shutdown tells idle clients at once" {
-  with_server(() => {
-    _ = subscribe("news")
-    since = scenarios.checkpoint()
-    scenarios.send_sigterm()
-    expect since.exit_codes() == [0]
-    expect scenarios.checkpoint().at - since.at < 1000
-    for name in ["news", "ann"] { expect kinds(receive(name)) == ["shutting_down"] }
-  })
-}
-
-test "a stalled subscriber doesn't stop a shutdown" {
-  with_server(() => {
-    _ = subscribe("slow")
-    _ = publish_large_verdicts()
-    since = scenarios.checkpoint()
-    scenarios.send_sigterm()
-    expect since.exit_codes() == [0]
-    expect scenarios.checkpoint().at - since.at <= 4000
-  })
-}
-
-test "a shutdown ends a replay between events, and the subscriber can resume" {
-  with_server(() => {
-    _ = subscribe("slow")
-    published = publish_large_verdicts()
-    (_, lines) = tasks.all(scenarios.send_sigterm, () => {
-      wait(1s)
-      receive("slow")
-    })
-
-    expect kinds(lines).last() == "shutting_down"
-
-    start([])
-    handled = ids(lines[..lines.size - 1])
-    expect handled.size < published.size
-    expect handled + ids(subscribe("again", handled.last() else "")) == published
-  })
 }
 
 // ## A subscriber that waits for its turns
@@ -510,27 +415,6 @@ test "when editors on the two addresses correct one verdict at once, only one wi
   })
 }
 
-test "a shutdown tells idle clients on both addresses at once" {
-  with_both_addresses(() => {
-    since = scenarios.checkpoint()
-    scenarios.send_sigterm()
-    expect since.exit_codes() == [0]
-    expect scenarios.checkpoint().at - since.at < 1000
-    for name in editors { expect kinds(receive(name)) == ["shutting_down"] }
-  })
-}
-
-test "stalled subscribers on both addresses share a shutdown's 4 seconds" {
-  with_both_addresses(() => {
-    for name in ["slow", "bo"] { _ = subscribe(name) }
-    _ = publish_large_verdicts()
-    since = scenarios.checkpoint()
-    scenarios.send_sigterm()
-    expect since.exit_codes() == [0]
-    expect scenarios.checkpoint().at - since.at <= 4000
-  })
-}
-
 test "the fact-checkers' address has the same time limits" {
   with_both_addresses(() => {
     (begun, limit) = each(("", 5m), ("\{", 30s))
@@ -551,131 +435,5 @@ test "the server announces each address that it was given" {
     one = scenarios.checkpoint()
     start(client.settings)
     expect one.output() == "listening on 127.0.0.1:8090\n"
-  })
-}
-
-// ## Failures
-
-// One of the faults is a shutdown, whose goodbye comes last, and is neither a reply nor an event.
-fn before_goodbye(lines: [Text]) -> List<Text> {
-  has_goodbye = kinds(lines).last() == "shutting_down"
-  copy lines[..lines.size - if has_goodbye { 1 } else { 0 }]
-}
-
-fn ask_during_faults(connection: Str, request: Str) -> Text {
-  before_goodbye(ask(connection, request).lines().map(line => copy line)).join("\n")
-}
-
-test "a subscriber isn't sent an event until it's on disk" {
-  with_server(() => {
-    _ = subscribe("news")
-    set_disk_fault(:slow(3s))
-    (id, early) = tasks.all(() => accept("ann", publish("crime", "false")), () => receive("news"))
-    expect early == []
-    expect ids(receive("news")) == [id]
-  })
-}
-
-// With no `replay`, this runs many times, each with a different fault inside `simulate`: a crash, a
-// power loss, a full disk or a failed sync, at each write and sync in turn.
-fn correct_under_faults(replay: Str) {
-  with_server(() => {
-    first = accept("ann", publish("crime", "false"))
-    _ = subscribe("news")
-    request = correct(first, "true")
-    (reply, seen) = simulate(replay: replay, () => {
-      (ask_during_faults("ann", request), events(before_goodbye(receive("news"))))
-    })
-
-    // The editor may not know what happened, and so sends the request again.
-    client.reconnect("ann")
-    retry = kind(ask("ann", request))
-    match kind(reply) {
-      "accepted" => expect retry == "not_current"
-      "unavailable" => expect retry == "accepted"
-      else => expect retry == "accepted" or retry == "not_current"
-    }
-
-    // A failed sync mustn't spoil what's saved after it.
-    other = accept("ann", publish("taxes", "true"))
-    cut_power_and_restart()
-    all = events(subscribe("whole", first))
-    expect kinds(all) == ["tombstone", "verdict", "verdict"] and ids(all)[2] == other
-    if kind(reply) == "accepted" { expect ids(all)[1] == field(reply, "id") }
-    expect seen + events(subscribe("resumed", ids(seen).last() else first)) == all
-  })
-}
-
-test "whatever fails, a correction happens whole and once, and a subscriber misses nothing" {
-  correct_under_faults(replay: "")
-}
-
-test "a subscriber misses nothing of a correction that's made during a shutdown" {
-  correct_under_faults(
-    replay: "random_fault(step, 1), random_fault(step, 2), order(3498327648), dice(95496251183)"
-  )
-}
-
-// A loser may be refused on the strength of a change that's still being saved. If that change were
-// then lost, both editors would believe that the verdict had been withdrawn, and it would stand.
-fn race_corrections_under_faults(replay: Str) {
-  with_server(() => {
-    first = accept("ann", publish("crime", "false"))
-    replies = simulate(replay: replay, () => {
-      tasks.map(editors, name => ask_during_faults(name, correct(first, "by {name}")))
-    })
-
-    cut_power_and_restart()
-    saved = events(subscribe("news", first))
-    expect saved.is_empty() or kinds(saved) == ["tombstone", "verdict"]
-    winner = saved.last().map(line => field(line, "by"))
-    for i, reply in replies {
-      match kind(reply) {
-        "accepted" => expect winner == editors[i] and ids(saved)[1] == field(reply, "id")
-        "not_current" => expect winner == editors[1 - i]
-        "unavailable" => expect winner != editors[i]
-        else => expect reply == "" or kind(reply) == "outcome_unknown"
-      }
-    }
-  })
-}
-
-test "whatever fails as two editors correct at once, what each is told is true" {
-  race_corrections_under_faults(replay: "")
-}
-
-test "two editors who correct at once during a shutdown are told the truth" {
-  race_corrections_under_faults(
-    replay: "random_fault(step, 1), random_fault(step, 4), order(3381684000), dice(845421)"
-  )
-}
-
-test "an event that's damaged on the disk is neither served nor dropped" {
-  with_server(() => {
-    for rating in ["false", "unproven", "true"] { _ = accept("ann", publish(rating, rating)) }
-    scenarios.kill()
-    for path, contents in scenarios.main_host().edit_disk(disk => copy disk.files) {
-      if contents.contains("unproven") {
-        scenarios.write_file(path, contents.replace("unproven", "disputed"))
-      }
-    }
-
-    expect scenarios.run_command("--listen 127.0.0.1:8090").exit_code == 4
-  })
-}
-
-test "a row that can't be read isn't taken for a missing one" {
-  scenarios.run(rigged_main, settings: client.settings, () => {
-    sign_in("ann", "ann")
-    id = accept("ann", publish("crime", "false"))
-    scenarios.send_sigterm()
-    start(["READS=fail"])
-
-    client.reconnect("ann")
-    for request in [look_up("crime"), publish("crime", "true"), correct(id, "true")] {
-      expect kind(ask("ann", request)) == "unavailable"
-    }
-
-    expect kinds(subscribe("news", each("", id))) == ["unavailable"]
   })
 }

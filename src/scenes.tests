@@ -1,6 +1,6 @@
 // Ways to set up a scene, which runs the server on a simulated network, disk and clock.
 import server/scenarios
-import ./client { sign_in }
+import ./client { accept, publish, sign_in }
 import ./main
 
 // These connections are signed in as the fact-checkers of the same names.
@@ -33,4 +33,9 @@ pub fn cut_power_and_restart() {
 pub fn restart_on(folder: Str) {
   scenarios.start(["--listen", "127.0.0.1:8090", "--data", folder])
   for name in editors { client.reconnect(name) }
+}
+
+// Publishes far more than the network holds for a client that isn't reading, and returns the ids.
+pub fn publish_large_verdicts() -> List<Text> {
+  List.filled_by(12, i => accept("ann", publish("claim-{i}", "x".repeat(20_000))))
 }
