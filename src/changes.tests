@@ -3,7 +3,7 @@ import tasks
 import server/scenarios { close, set_disk_fault }
 import ./client {
   accept, ask, correct, events, field, ids, kind, kinds, look_up, publish, receive, republish,
-  retract, sign_in, subscribe,
+  retract, sign_in, subscribe, topics_of, with_topics,
 }
 import ./scenes { cut_power_and_restart, editors, restart_on, with_server }
 
@@ -143,6 +143,20 @@ test "only a current verdict can be corrected" {
     expect kind(ask("bo", correct(second, "true"))) == "not_current"
     expect kind(ask("bo", correct(tombstone, "true"))) == "unknown_verdict"
     expect kinds(events(subscribe("news"))) == ["verdict", "tombstone", "verdict", "tombstone"]
+  })
+}
+
+test "a correction may repeat the verdict that it replaces, but only takes effect once" {
+  with_server(() => {
+    first = accept("ann", with_topics(publish("flu", "false"), `["health"]`))
+    request = correct(first, "false").replace(`"reason":"new figures",`, "")
+    second = accept("ann", request)
+    expect second.starts_with("3-")
+
+    latest = ask("news", look_up("flu"))
+    expect field(latest, "id") == second and field(latest, "replaces") == first
+    expect topics_of(latest) == `["health"]`
+    expect kind(ask("ann", request)) == "not_current"
   })
 }
 

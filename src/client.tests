@@ -29,15 +29,23 @@ fn whole_lines(received: [u8]) -> List<Text> {
 // Sends requests on a new connection, and reads nothing. Unlike a named connection, this one comes
 // from the address that was given to `fake_net.at`.
 pub fn open(requests: [Text], port: net.Port = 8090) -> net.Conn {
+  open_with("{requests.join("\n")}\n", port)
+}
+
+// Like `open`, but sends just this text.
+pub fn open_with(text: Str, port: net.Port = 8090) -> net.Conn {
   :ok(socket) = Net.connect("127.0.0.1", port) else panic("the server should be listening")
-  expect Net.write(socket, "{requests.join("\n")}\n") is :sent
+  expect Net.write(socket, text) is :sent
   socket
 }
 
-// Like `open`, but then closes its sending side, and returns the lines that arrive until the server
-// closes the connection.
 pub fn send_all(requests: [Text], port: net.Port = 8090) -> List<Text> {
-  socket = open(requests, port)
+  finish(open(requests, port))
+}
+
+// Closes the sending side, and returns the lines that arrive until the server closes the
+// connection.
+pub fn finish(socket: net.Conn) -> List<Text> {
   Net.shutdown(socket)
 
   var received = List<u8>()

@@ -1,7 +1,8 @@
 // Scenes on what a request may hold, and how long it may take to arrive.
 import server/scenarios { wait, write_bytes }
 import ./client {
-  accept, ask, correct, events, ids, kind, kinds, publish, receive, refusal, retract, subscribe,
+  accept, ask, correct, events, ids, kind, kinds, look_up, publish, receive, refusal, retract,
+  subscribe,
 }
 import ./scenes { with_server }
 
@@ -14,6 +15,32 @@ test "a bad line closes the connection, and the lines after it aren't run" {
     (line, code) = each(("hello", "bad_request"), ("x".repeat(65_537), "too_long"))
     expect refusal("bo", "{line}\n{publish("crime", "false")}") == code
     expect accept("ann", publish("crime", "false")).starts_with("1-")
+  })
+}
+
+test "a line may end in CR LF, but one that never ends isn't run" {
+  with_server(() => {
+    ended = "{client.sign_in_request(client.token("ann"))}\r\n{publish("flu", "false")}\r\n"
+    replies = client.finish(client.open_with(ended + publish("rent", "false")))
+    expect kinds(replies) == ["signed_in", "accepted"]
+    expect kind(ask("news", look_up("rent"))) == "unknown_claim"
+  })
+}
+
+test "a repeated field, an unknown type, an empty line, a forged name and bad UTF-8 are refused" {
+  with_server(() => {
+    id = accept("ann", publish("flu", "false"))
+    rent = publish("rent", "false")
+    request = each(
+      concat([`{"type":"look_up","claim":"flu","claim":"rent"}`]),
+      concat([`{"type":"delete"}`]),
+      [],
+      concat([rent.replace(`"verdict":`, `"by":"bo","verdict":`)]),
+      rent.bytes.replace("doubled", [0xff]),
+    )
+
+    expect refusal("bo", request) == "bad_request"
+    expect ids(subscribe("news")) == [id]
   })
 }
 

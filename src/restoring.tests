@@ -1,6 +1,9 @@
 // Scenes in which a backup, or another history, takes the place of the one that clients know.
-import server/scenarios
-import ./client { accept, ask, correct, ids, kind, kinds, publish, republish, retract, subscribe }
+import server/scenarios { close }
+import ./client {
+  accept, ask, correct, follow, ids, kind, kinds, publish, replay, republish, retract,
+  skip_withdrawn, subscribe,
+}
 import ./scenes { restart_on, with_server }
 
 with scenarios
@@ -30,6 +33,23 @@ test "after a restore, a cursor works only if its event was in the backup" {
     _ = accept("ann", correct(kept, each("true", "misleading")))
     for id in lost { expect kinds(subscribe("late", id)) == ["unknown_cursor"] }
     expect kinds(subscribe("news", kept)) == ["tombstone", "verdict", "caught_up"]
+  })
+}
+
+// README.md lists this among the known limits.
+test "after a restore, a cursor that still works can lie past a verdict that was skipped" {
+  with_server(() => {
+    flu = accept("ann", publish("flu", "false"))
+    rent = accept("ann", publish("rent", "false"))
+    _ = accept("ann", publish("moon", "false"))
+    back_up()
+    _ = accept("ann", retract(flu))
+    expect ids(follow("news", skip_withdrawn)).first() == rent
+    close("news")
+
+    restart_on("backup")
+    expect replay(skip_withdrawn, rent) == "3 [3]"
+    expect replay(skip_withdrawn) == "1 2 3 [3]"
   })
 }
 

@@ -2,7 +2,8 @@
 import tasks
 import server/scenarios { wait }
 import ./client {
-  accept, ask, events, field, ids, kind, kinds, publish, receive, refusal, sign_in, subscribe,
+  accept, ask, events, field, ids, kind, kinds, publish, receive, refusal, selecting, sign_in,
+  subscribe,
 }
 import ./scenes { cut_power_and_restart, with_server }
 
@@ -43,6 +44,14 @@ test "a made-up cursor is refused" {
     expect accept("ann", publish("crime", "false")) != "1-00000000"
     cursor = each("1-00000000", "2-00000000", "9223372036854775807-00000000")
     expect refusal("news", client.subscription(cursor)) == "unknown_cursor"
+  })
+}
+
+test "a cursor that isn't written as an id is a bad request, and not an unknown one" {
+  with_server(() => {
+    id = accept("ann", publish("flu", "false"))
+    cursor = each(`""`, `"1"`, "1", `"0-00000000"`, "\"{id} \"")
+    expect refusal("news", selecting("\"cursor\":{cursor}")) == "bad_request"
   })
 }
 
