@@ -16,12 +16,9 @@ import ./selection { Filter, SkipRange, Selection }
 // passed over count too, so that a search for a rare topic takes turns like any other read.
 const batch_weight = 32 << 10
 
-pub fn follow(
-  edit connection: listener.Connection,
-  cursor: EventId?,
-  take selection: Selection,
-  skips_withdrawn: Bool,
-) {
+pub data Subscription { cursor: EventId?, selection: Selection, skips_withdrawn: Bool }
+
+pub fn follow(edit connection: listener.Connection, take subscription: Subscription) {
   // What may be left out lies between the cursor and the newest event that's saved by now.
   claim before stream(_, from, filter) {
     if filter.skips_withdrawn_in is some(range) {
@@ -35,6 +32,8 @@ pub fn follow(
   claim never uses send_events except [stream]
   claim never uses send_searching except [stream]
   claim never uses send_caught_up except [stream]
+
+  Subscription { cursor, selection, skips_withdrawn } = take subscription
 
   // This comes before any wait, since nothing that's saved from now on may be left out.
   range = SkipRange { after: position_of(cursor), through: database.state().last }

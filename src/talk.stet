@@ -1,5 +1,6 @@
 // Handles one connection. A change is confirmed only once it's safely on disk.
 import error
+import json
 import net
 import server/config
 import server/listener
@@ -9,12 +10,11 @@ import server/saved_state
 import server/store
 import ./access { Checker }
 import ./events { ClaimId, Entry, EventId, Stamp }
-import ./feed
+import ./feed { Subscription }
 import ./history { database, History, Refusal }
-import ./protocol { Accepted, Code, Message, Problem, SignedIn }
+import ./protocol { Accepted, Code, Message, Problem, Request, SignedIn }
 import ./reads
 import ./seats { Seat, Seats }
-import ./selection { Selection }
 
 pub const options: listener.Options = listener.Options {
   idle_timeout: 5m,
@@ -26,10 +26,6 @@ pub const options: listener.Options = listener.Options {
   // fact-checkers included. Reads already take turns, so nobody has to wait at the door.
   queues_new_callers: false,
 }
-
-// The listener holds replies back while more requests are waiting, and each look-up may wait long
-// for its turn. Only a write would show that their client has gone.
-const max_held_time = 1s
 
 // Who an address is for.
 pub type Audience = anyone | checkers
@@ -79,66 +75,88 @@ pub fn handle_connection(
   claim before look_up(_) { is_admitted(audience) }
   claim before feed.follow(_, _) { is_admitted(audience) }
 
-  var checker: Checker? = none, seat: Seat? = none
-  var cursor: EventId? = none, selection = Selection.everything, skips_withdrawn = false
-  var flush_due = Clock.monotonic() + max_held_time
+  var checker: Checker? = none, seat: Seat? = none, flush_timer = FlushTimer()
   loop {
+    invariant if checker is not none or seat is not none { is_admitted(audience) }
+
     connection.mark_idle()  // A shutdown doesn't wait for a connection that is between requests.
 
-    // Only the reply's text outlives this block. The send may wait a long time for the client, and
-    // a request or an event can take ten times as much memory as its line.
-    (text, is_last) = {
-      line = connection.read_line(protocol.max_request_size)
-
-      // A bad line closes the connection, since the client may be speaking some other protocol.
-      request = protocol.parse(line) catch e {
-        return connection.send(Message.error(Problem { code: :bad_request, message: "{e}" }).line())
-      }
-
-      if checker is none and seat is none and request is not :sign_in(_) {
-        if audience is :checkers {
-          return connection.send(protocol.problem(:not_signed_in).line())
-        }
-
-        seat = Seats.take_seat()
-        if seat is none { return connection.send(protocol.problem(:full).line()) }
-      }
-
-      reply = match take request {
-        :sign_in(it) => sign_in(edit checker, connection.socket, it.token, tokens)
-        :publish(it) => save(checker, (history, stamp) => {
-          history.publish(it.claim_id, it.follows, it.verdict, it.topics, stamp)
-        })
-        :correct(it) => save(checker, (history, stamp) => {
-          history.correct(it.replaces, it.reason, it.verdict, it.topics, stamp)
-        })
-        :retract(it) =>
-          save(checker, (history, stamp) => { history.retract(it.withdraws, it.reason, stamp) })
-        :look_up(it) => {
-          if Clock.monotonic() >= flush_due {
-            connection.flush()
-            flush_due = Clock.monotonic() + max_held_time
-          }
-
-          look_up(it.claim_id)
-        }
-        :subscribe(it) => {
-          cursor = it.cursor
-          skips_withdrawn = it.skip_withdrawn else false
-          selection = it.selection()
-          break
-        }
-      }
-
-      (reply.line(), reply.ends_connection())
+    // A bad line closes the connection, since the client may be speaking some other protocol.
+    request = read_request(edit connection) catch json.Error(e) {
+      return connection.send(Message.error(Problem { code: :bad_request, message: "{e}" }).line())
     }
 
-    connection.send(text)
-    if is_last { return }
+    if admit(request, audience, checker, edit seat) is some(refusal) {
+      return connection.send(protocol.problem(refusal).line())
+    }
+
+    flush_timer.flush_before(edit connection, request)
+    match take dispatch(request, edit checker, connection.socket, tokens) {
+      :reply(line) => connection.send(line)
+      :last_reply(line) => return connection.send(line)
+      :feed(subscription) => return feed.follow(edit connection, subscription)
+    }
+  }
+}
+
+fn read_request(edit connection: listener.Connection) -> Request {
+  protocol.parse(connection.read_line(protocol.max_request_size))
+}
+
+// Anyone may try to sign in. For any other request a stranger needs a seat, which it keeps for as
+// long as it's connected. If the request can't be served, this returns why.
+fn admit(request: Request, audience: Audience, checker: Checker?, edit seat: Seat?) -> Code? {
+  if request is :sign_in(_) or checker is not none or seat is not none { return none }
+  if audience is :checkers { return :not_signed_in }
+  seat = Seats.take_seat()
+  if seat is none { :full } else { none }
+}
+
+// The listener holds replies back while more requests are waiting, and each look-up may wait long
+// for its turn. Only a write would show that their client has gone.
+type FlushTimer { due: MonotonicTime }
+
+const max_held_time = 1s
+
+fn FlushTimer.new() -> FlushTimer { FlushTimer { due: Clock.monotonic() + max_held_time } }
+
+fn FlushTimer.flush_before(edit self, edit connection: listener.Connection, request: Request) {
+  if request is :look_up(_) and Clock.monotonic() >= @due {
+    connection.flush()
+    self = FlushTimer()
+  }
+}
+
+// What to send for a request. It's all that outlives the request, since a send may wait a long time
+// for the client, and a request or an event can take ten times as much memory as its line.
+type Response = reply(Text) | last_reply(Text) | feed(Subscription)
+
+// This is inline so that the proof of main's claim on `by` can follow `checker` between requests.
+inline fn dispatch(
+  take request: Request,
+  edit checker: Checker?,
+  socket: net.Conn,
+  tokens: config.Tokens,
+) -> Response {
+  reply = match take request {
+    :sign_in(it) => sign_in(edit checker, socket, it.token, tokens)
+    :publish(it) => save(checker, (history, stamp) => {
+      history.publish(it.claim_id, it.follows, it.verdict, it.topics, stamp)
+    })
+    :correct(it) => save(checker, (history, stamp) => {
+      history.correct(it.replaces, it.reason, it.verdict, it.topics, stamp)
+    })
+    :retract(it) =>
+      save(checker, (history, stamp) => { history.retract(it.withdraws, it.reason, stamp) })
+    :look_up(it) => look_up(it.claim_id)
+    :subscribe(it) => return :feed(Subscription {
+      cursor: it.cursor,
+      skips_withdrawn: it.skip_withdrawn else false,
+      selection: it.selection(),
+    })
   }
 
-  // This comes after the loop, so that a subscriber doesn't hold on to its request.
-  feed.follow(edit connection, cursor, selection, skips_withdrawn)
+  if reply.ends_connection() { :last_reply(reply.line()) } else { :reply(reply.line()) }
 }
 
 spec fn was_sent(message: Message) -> Bool {
@@ -149,7 +167,7 @@ spec fn is_admitted(audience: Audience) -> Bool {
   access.sign_in returned _ or (audience is :anyone and Seats.take_seat returned some(_))
 }
 
-spec fn was_requested(request: protocol.Request) -> Bool {
+spec fn was_requested(request: Request) -> Bool {
   any protocol.parse returned parsed { parsed == request }
 }
 
