@@ -48,7 +48,7 @@ def import_verdicts(rate, size):
 
 def time_retraction(subscribers, fields, rate, size):
     with tempfile.TemporaryDirectory(dir=".") as data:
-        with running(data=data, flags=BOTH_ADDRESSES, stderr=subprocess.DEVNULL):
+        with running(data=data, flags=BOTH_ADDRESSES, log=os.devnull):
             ann = editor(CHECKERS_PORT)
             mine = ann.ask(publish("mine"))["id"]
             is_ready = multiprocessing.Event()

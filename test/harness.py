@@ -17,36 +17,42 @@ BOTH_ADDRESSES = ["--checkers-listen", f"127.0.0.1:{CHECKERS_PORT}"]
 MAX_REQUEST_SIZE = 65536
 
 
-def launch(port=PORT, checkers=f"ann:{TOKEN}", data="data", settings={}, flags=[], **options):
-    return subprocess.Popen(
-        [os.environ["PROGRAM"], "--listen", f"127.0.0.1:{port}", "--data", data, *flags],
-        env={**os.environ, "CHECKERS": checkers, **settings},
-        stdout=subprocess.PIPE,
-        **options,
-    )
-
-
-def exit_code(server):
-    try:
-        return server.wait(20)
-    finally:
-        server.kill()
-
-
-def start_server(**options):
-    server = launch(**options)
-    assert server.stdout.readline().startswith(b"listening")
-    return server
-
-
 @contextlib.contextmanager
-def running(**options):
-    server = start_server(**options)
+def launched(data="data", port=PORT, flags=[], settings={}, open_files=None, log=None):
+    """Starts the server, which may then refuse to run, and kills it afterward. `settings` are
+    environment variables, and `log` names a file for what it logs."""
+    with open(log, "w") if log else contextlib.nullcontext() as stderr:
+        server = subprocess.Popen(
+            [os.environ["PROGRAM"], "--listen", f"127.0.0.1:{port}", "--data", data, *flags],
+            env={**os.environ, "CHECKERS": f"ann:{TOKEN}", **settings},
+            stdout=subprocess.PIPE,
+            stderr=stderr,
+            preexec_fn=(lambda: limit_open_files(open_files)) if open_files else None,
+        )
     try:
         yield server
     finally:
         server.kill()
         server.wait()
+
+
+def starts_listening(server):
+    return server.stdout.readline().startswith(b"listening")
+
+
+@contextlib.contextmanager
+def running(**options):
+    with launched(**options) as server:
+        assert starts_listening(server)
+        yield server
+
+
+def failed_start(**options):
+    """Returns the exit code of a server that has to stop without saying that it's ready."""
+    with launched(**options) as server:
+        code = server.wait(20)
+        assert server.stdout.read() == b""
+        return code
 
 
 class Client:
@@ -94,6 +100,20 @@ def subscriber(cursor=None, **fields):
     return Client({"type": "subscribe", "cursor": cursor, **fields})
 
 
+def fill_address(connect, welcomes=("caught_up",)):
+    """Calls `connect` until a client is told that the address is full, and is closed. Returns the
+    others, each of which has read a first message of a type in `welcomes`."""
+    admitted = []
+    while True:
+        client = connect()
+        client.socket.settimeout(5)
+        if (first := client.receive())["type"] not in welcomes:
+            assert first.get("code") == "full" and client.lines.read() == b"", first
+            return admitted
+        client.socket.settimeout(60)
+        admitted.append(client)
+
+
 def position(id):
     return int(id.split("-")[0])
 
@@ -116,7 +136,7 @@ def limit_open_files(count):
 
 
 def running_on_both_addresses(data):
-    return running(data=data, flags=BOTH_ADDRESSES, preexec_fn=lambda: limit_open_files(1024))
+    return running(data=data, flags=BOTH_ADDRESSES, open_files=1024)
 
 
 @contextlib.contextmanager

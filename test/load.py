@@ -67,7 +67,7 @@ def check_half_closed_subscriber(newest):
 
 def check_data_is_exclusive():
     """A second server can't fork the history, and nor can another user read or write it."""
-    assert exit_code(launch(port=PORT + 1)) == 3
+    assert failed_start(port=PORT + 1) == 3
     for folder, _, names in os.walk("data"):
         for path in [folder] + [os.path.join(folder, name) for name in names]:
             assert os.stat(path).st_mode & 0o077 == 0, path
@@ -134,11 +134,9 @@ def check_folder_from_before_skipping():
 def check_full_server():
     """A server that's full of subscribers turns more away, but still lets a fact-checker in. It
     serves those it has, and recovers when one leaves."""
-    ann, audience = editor(), []
+    ann = editor()
     cursor = ann.ask(publish("before-the-crowd"))["id"]
-    while (first := (client := subscriber(cursor)).receive())["type"] == "caught_up":
-        audience.append(client)
-    assert first["code"] == "full" and client.lines.read() == b""
+    audience = fill_address(lambda: subscriber(cursor))
     assert len(audience) > MAX_OPEN_FILES / 2
 
     latecomer = editor()
@@ -146,10 +144,7 @@ def check_full_server():
     assert all(client.events(1)[0]["id"] == newest for client in audience)
 
     # The room that's kept back is a 32nd, and fact-checkers can fill that too.
-    editors = [ann, latecomer]
-    while (first := (client := Client(SIGN_IN)).receive())["type"] == "signed_in":
-        editors.append(client)
-    assert first["code"] == "full" and client.lines.read() == b""
+    editors = [ann, latecomer] + fill_address(lambda: Client(SIGN_IN), ["signed_in"])
     assert len(editors) == math.ceil((len(editors) + len(audience)) / 32)
 
     audience.pop().socket.shutdown(socket.SHUT_RDWR)
@@ -164,18 +159,15 @@ def check_held_port():
     """If either port is taken, the server exits with 1, and never says that it's ready."""
     for port in [PORT, CHECKERS_PORT]:
         with socket.create_server(("127.0.0.1", port)):
-            server = launch(data="held", flags=BOTH_ADDRESSES)
-            assert exit_code(server) == 1 and server.stdout.read() == b"", port
+            assert failed_start(data="held", flags=BOTH_ADDRESSES) == 1, port
 
 
 def check_separate_rooms():
     """With 1,024 files, 16 fact-checkers fit on their own address beside 600 subscribers, and
     another can still sign in on the public one."""
     with running_on_both_addresses("rooms"):
-        audience = []
-        while (first := (client := subscriber()).receive())["type"] == "caught_up":
-            audience.append(client)
-        assert first["code"] == "full" and len(audience) >= 600
+        audience = fill_address(subscriber)
+        assert len(audience) >= 600
 
         editors = [editor(CHECKERS_PORT) for _ in range(16)] + [editor()]
         for i, client in enumerate(editors):
@@ -388,7 +380,7 @@ def check_resumed(cursor, seen, confirmed):
 
 def main():
     # An empty token would let anyone sign in.
-    assert exit_code(launch(checkers="ann:")) == 2
+    assert failed_start(settings={"CHECKERS": "ann:"}) == 2
     check_old_blank_verdicts()
     check_folder_from_before_topics()
     check_folder_from_before_skipping()
@@ -404,8 +396,7 @@ def main():
         check_stalled_crowd(shape)
     check_stalled_selections()
 
-    server = start_server()
-    try:
+    with running() as server:
         cursor = check_largest_requests(check_racing_editors())
         check_half_closed_subscriber(cursor)
         check_data_is_exclusive()
@@ -416,15 +407,13 @@ def main():
                 seen = subscriber(cursor).events(2000)
             finally:
                 server.kill()
-                server.wait()
-        server = start_server(preexec_fn=lambda: limit_open_files(MAX_OPEN_FILES))
+
+    with running(open_files=MAX_OPEN_FILES) as server:
         check_resumed(cursor, seen, [id for writer in writers for id in writer.result()])
         check_full_server()
 
         server.terminate()
         assert server.wait(10) == 0
-    finally:
-        server.kill()
 
 
 main()

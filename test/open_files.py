@@ -8,21 +8,10 @@ from harness import *
 ADVICE = "raise the limit on open files"
 
 
-@contextlib.contextmanager
-def launched(data, limit, memory):
-    with open("log", "w") as log:
-        server = launch(
-            data=data,
-            flags=BOTH_ADDRESSES,
-            settings={"STET_MEMORY": memory},
-            preexec_fn=lambda: limit_open_files(limit),
-            stderr=log,
-        )
-    try:
-        yield server
-    finally:
-        server.kill()
-        server.wait()
+def limited(data, limit, memory):
+    """The options for a server on both addresses, with these limits on open files and memory."""
+    settings = {"STET_MEMORY": memory}
+    return dict(data=data, flags=BOTH_ADDRESSES, settings=settings, open_files=limit, log="log")
 
 
 def has_advised():
@@ -34,8 +23,7 @@ def grow_history(data, limit, count):
     """Publishes large verdicts until one is refused, and returns their ids. The advice is logged
     before that, or before the last of them, but not at once."""
     ids = []
-    with launched(data, limit, "32M") as server:
-        assert server.stdout.readline().startswith(b"listening")
+    with running(**limited(data, limit, "32M")):
         ann = editor(CHECKERS_PORT)
         while len(ids) < count:
             request = publish(f"{len(ids)}")
@@ -50,25 +38,16 @@ def grow_history(data, limit, count):
     return ids
 
 
-def fill_public_address(cursor):
-    audience = []
-    while True:
-        client = subscriber(cursor)
-        client.socket.settimeout(5)
-        if client.receive().get("code") == "full":
-            return audience
-        audience.append(client)
-
-
 def check_start(data, ids, limit, memory):
     """The server either won't start and says why, or lets a fact-checker in to retract a verdict,
     while its public address is full and flooded. Returns how many subscribers fit."""
-    with launched(data, limit, memory) as server:
-        if not server.stdout.readline().startswith(b"listening"):
-            assert exit_code(server) == 2 and has_advised(), (limit, memory)
+    with launched(**limited(data, limit, memory)) as server:
+        if not starts_listening(server):
+            assert server.wait(20) == 2 and has_advised(), (limit, memory)
             return 0
 
-        audience = fill_public_address(ids[-1])
+        # After the first start, there's a retraction past this cursor.
+        audience = fill_address(lambda: subscriber(ids[-1]), ["caught_up", "tombstone"])
         with retrying_crowd(300, OPENINGS["subscribe"]):
             began = time.monotonic()
             reply = editor(CHECKERS_PORT).ask({"type": "retract", "withdraws": ids.pop(0)})
@@ -89,16 +68,15 @@ def check_long_history(data, limit, count):
     enough = 1024 + 5 * len(os.listdir(f"{data}/store"))
     room = check_start(data, ids, enough, "0")
     assert not has_advised()
-    with running(data="empty", flags=BOTH_ADDRESSES, preexec_fn=lambda: limit_open_files(enough)):
-        assert len(fill_public_address(None)) == room
+    with running(data="empty", flags=BOTH_ADDRESSES, open_files=enough):
+        assert len(fill_address(subscriber)) == room
 
 
 def check_short_history():
     """With 1,024 files, 660 subscribers fit beside 22 fact-checkers, and no advice is logged."""
-    with launched("short", 1024, "0") as server:
-        assert server.stdout.readline().startswith(b"listening")
+    with running(**limited("short", 1024, "0")):
         editors = [editor(CHECKERS_PORT) for _ in range(22)]
-        assert len(fill_public_address(None)) == 660
+        assert len(fill_address(subscriber)) == 660
         assert editors[0].ask(publish("crime"))["type"] == "accepted" and not has_advised()
 
 
