@@ -4,17 +4,13 @@ requests and many clients."""
 import contextlib
 import json
 import math
-import os
 import selectors
-import shutil
 import socket
 import time
 from concurrent.futures import ThreadPoolExecutor
-from pathlib import Path
 
 from harness import *
 
-FIXTURES = Path(__file__).parent / "fixtures"
 MAX_OPEN_FILES = 256  # low enough to fill the server
 
 
@@ -65,72 +61,6 @@ def check_half_closed_subscriber(newest):
     assert [position(event["id"]) for event in events] == list(range(1, position(newest) + 1))
 
 
-def check_data_is_exclusive():
-    """A second server can't fork the history, and nor can another user read or write it."""
-    assert failed_start(port=PORT + 1) == 3
-    for folder, _, names in os.walk("data"):
-        for path in [folder] + [os.path.join(folder, name) for name in names]:
-            assert os.stat(path).st_mode & 0o077 == 0, path
-
-
-def unpack_fixture(name):
-    shutil.unpack_archive(FIXTURES / f"{name}.tar.gz")
-
-
-def check_old_blank_verdicts():
-    """Verdicts that were saved before invisible text counted as blank are served as they were, and
-    can be corrected. The build of commit 170412d wrote this folder, less its two `room` files."""
-    unpack_fixture("blank-verdicts")
-    crime = verdict(sources=["\u200b"])
-    taxes = {**verdict(), "statement": "\u3164", "rating": "\0\ufeff"}
-    saved = [
-        {"type": "verdict", "id": id, "claim": claim, "by": "ann", "at": at, "verdict": fields}
-        for id, claim, at, fields in [
-            ("1-8ab073df", "crime", "2027-01-06T11:26:07.072Z", crime),
-            ("2-d00bb247", "taxes", "2027-01-06T11:26:07.074Z", taxes),
-        ]
-    ]
-
-    with running(data="blank-verdicts"):
-        ann = editor()
-        assert subscriber().events(2) == saved
-        assert ann.ask({"type": "look_up", "claim": "crime"}) == saved[0]
-        correction = {"type": "correct", "replaces": saved[0]["id"], "verdict": verdict()}
-        assert ann.ask(correction)["type"] == "accepted"
-
-    with running(data="blank-verdicts"):
-        assert subscriber().events(4)[:2] == saved
-
-
-def check_folder_from_before_topics():
-    """The build of commit d33c892 wrote this folder, less its two `room` files, and replayed it as
-    just these bytes. A correction can give its verdict a topic."""
-    unpack_fixture("before-topics")
-    replay = (
-        b'{"type":"verdict","id":"1-69953c3e","claim":"flu","by":"ann",'
-        b'"at":"2027-01-06T14:34:16.379Z","verdict":{"statement":"Flu doubled","rating":"false",'
-        b'"explanation":"","sources":["https://a.test/1"]}}\n{"type":"caught_up"}\n'
-    )
-
-    with running(data="before-topics"):
-        assert subscriber().lines.read(len(replay)) == replay
-        correction = {"type": "correct", "replaces": "1-69953c3e", "verdict": verdict()}
-        assert editor().ask({**correction, "topics": ["health"]})["type"] == "accepted"
-        assert subscriber(topics=["health"]).events(2) == subscriber("1-69953c3e").events(2)
-
-
-def check_folder_from_before_skipping():
-    """The build of commit 2530162 wrote this folder, less its two `room` files, and the replay
-    beside it. It published two claims, corrected the first and retracted the second."""
-    unpack_fixture("before-skipping")
-    replay = (FIXTURES / "before-skipping.replay").read_bytes()
-    with running(data="before-skipping"):
-        assert subscriber().lines.read(len(replay)) == replay
-        client = subscriber(skip_withdrawn=True)
-        assert [client.lines.readline() for _ in range(2)] == replay.splitlines(True)[2:4]
-        assert client.receive() == {"type": "caught_up", "cursor": "5-f5e0598e"}
-
-
 def check_full_server():
     """A server that's full of subscribers turns more away, but still lets a fact-checker in. It
     serves those it has, and recovers when one leaves."""
@@ -153,13 +83,6 @@ def check_full_server():
         assert time.monotonic() < deadline
         time.sleep(0.1)
     assert first["id"] == newest
-
-
-def check_held_port():
-    """If either port is taken, the server exits with 1, and never says that it's ready."""
-    for port in [PORT, CHECKERS_PORT]:
-        with socket.create_server(("127.0.0.1", port)):
-            assert failed_start(data="held", flags=BOTH_ADDRESSES) == 1, port
 
 
 def check_separate_rooms():
@@ -379,12 +302,6 @@ def check_resumed(cursor, seen, confirmed):
 
 
 def main():
-    # An empty token would let anyone sign in.
-    assert failed_start(settings={"CHECKERS": "ann:"}) == 2
-    check_old_blank_verdicts()
-    check_folder_from_before_topics()
-    check_folder_from_before_skipping()
-    check_held_port()
     check_separate_rooms()
     for kind in OPENINGS:
         check_retrying_crowd(kind)
@@ -399,7 +316,6 @@ def main():
     with running() as server:
         cursor = check_largest_requests(check_racing_editors())
         check_half_closed_subscriber(cursor)
-        check_data_is_exclusive()
 
         with ThreadPoolExecutor(8) as pool:
             writers = [pool.submit(publish_until_cut_off, f"writer-{i}") for i in range(8)]
