@@ -198,6 +198,24 @@ def largest_selection(claims, **fields):
     return {**request, "claims": claims + [f"{i:0{size}}" for i in range(count)]}
 
 
+def large_publishes():
+    """200 of the largest requests, which make 13 MB. Some have 13,000 sources, and the rest have
+    the most topics."""
+    for i in range(200):
+        sources = ["s"] * (13_000 if i % 10 == 0 else 1)
+        topics = [f"{i + n:032}" for n in range(8)] if len(sources) == 1 else None
+        yield padded({**publish(f"{i:0256}", sources=sources), "topics": topics}, MAX_REQUEST_SIZE)
+
+
+def save_large_history():
+    """Saves a verdict that's corrected 50 times, and then those 13 MB. Returns the newest id."""
+    with contextlib.closing(editor()) as ann:
+        id = ann.ask(publish("crime"))["id"]
+        for _ in range(50):
+            id = ann.ask({"type": "correct", "replaces": id, "verdict": verdict()})["id"]
+        return [ann.ask(request)["id"] for request in large_publishes()][-1]
+
+
 def publish_all(requests):
     """Shares these among many editors, whose changes are saved together."""
 

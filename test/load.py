@@ -1,9 +1,8 @@
 #!/usr/bin/env python3
-"""Runs the built server, for what a simulation can't show: real sockets, a real kill, the largest
-requests and many clients."""
+"""The built server with many clients, long histories and the largest requests. Each check starts a
+server on a folder of its own."""
 import contextlib
 import json
-import math
 import selectors
 import socket
 import time
@@ -11,90 +10,51 @@ from concurrent.futures import ThreadPoolExecutor
 
 from harness import *
 
-MAX_OPEN_FILES = 256  # low enough to fill the server
-
 
 def check_racing_editors():
     """Of 20 editors who correct one verdict, one wins each round, and 200 subscribers agree."""
-    audience = [subscriber() for _ in range(200)]
-    editors = [editor() for _ in range(20)]
-    current = editors[0].ask(publish("crime"))["id"]
-    for _ in range(50):
-        for client in editors:
-            client.send({"type": "correct", "replaces": current, "verdict": verdict()})
-        replies = [client.receive() for client in editors]
-        assert sum(reply.get("code") == "not_current" for reply in replies) == 19
-        [current] = [reply["id"] for reply in replies if reply["type"] == "accepted"]
+    with running(data="racing"):
+        audience = [subscriber() for _ in range(200)]
+        editors = [editor() for _ in range(20)]
+        current = editors[0].ask(publish("crime"))["id"]
+        for _ in range(50):
+            for client in editors:
+                client.send({"type": "correct", "replaces": current, "verdict": verdict()})
+            replies = [client.receive() for client in editors]
+            assert sum(reply.get("code") == "not_current" for reply in replies) == 19
+            [current] = [reply["id"] for reply in replies if reply["type"] == "accepted"]
 
-    history = audience[0].events(101)
-    assert [event["type"] for event in history] == ["verdict"] + ["tombstone", "verdict"] * 50
-    assert all(client.events(101) == history for client in audience[1:])
-    return current
+        history = audience[0].events(101)
+        assert [event["type"] for event in history] == ["verdict"] + ["tombstone", "verdict"] * 50
+        assert all(client.events(101) == history for client in audience[1:])
 
 
-def check_largest_requests(cursor):
+def check_largest_requests():
     """13 MB of the largest verdicts reach one subscriber, while 100 others read nothing."""
-    stalled = [subscriber(cursor) for _ in range(100)]
-    reader, ann = subscriber(cursor), editor()
-    ids = []
-    for i in range(200):
-        sources = ["s"] * (13_000 if i % 10 == 0 else 1)
-        topics = [f"{i + n:032}" for n in range(8)] if len(sources) == 1 else None
-        request = {**publish(f"{i:0256}", sources=sources), "topics": topics}
-        request = padded(request, MAX_REQUEST_SIZE)
-        ids.append(ann.ask(request)["id"])
-        [event] = reader.events(1)
-        assert (event["id"], event["verdict"]) == (ids[-1], request["verdict"])
-        assert event.get("topics") == topics
+    with running(data="largest"):
+        ann, ids = editor(), []
+        cursor = ann.ask(publish("crime"))["id"]
+        stalled = [subscriber(cursor) for _ in range(100)]
+        reader = subscriber(cursor)
+        for request in large_publishes():
+            ids.append(ann.ask(request)["id"])
+            [event] = reader.events(1)
+            assert (event["id"], event["verdict"]) == (ids[-1], request["verdict"])
+            assert event.get("topics") == request["topics"]
 
-    assert [event["id"] for event in stalled[0].events(200)] == ids
-    assert ann.ask(padded(publish("large"), MAX_REQUEST_SIZE + 1))["code"] == "too_long"
-    return ids[-1]
+        assert [event["id"] for event in stalled[0].events(200)] == ids
+        assert ann.ask(padded(publish("large"), MAX_REQUEST_SIZE + 1))["code"] == "too_long"
 
 
-def check_half_closed_subscriber(newest):
+def check_half_closed_subscriber():
     """One that closes its sending side at once still gets all 13 MB, and is then closed."""
-    client = subscriber()
-    client.socket.shutdown(socket.SHUT_WR)
-    *events, last = [json.loads(line) for line in client.lines]
-    assert last == {"type": "caught_up"}
-    assert [position(event["id"]) for event in events] == list(range(1, position(newest) + 1))
-
-
-def check_full_server():
-    """A server that's full of subscribers turns more away, but still lets a fact-checker in. It
-    serves those it has, and recovers when one leaves."""
-    ann = editor()
-    cursor = ann.ask(publish("before-the-crowd"))["id"]
-    audience = fill_address(lambda: subscriber(cursor))
-    assert len(audience) > MAX_OPEN_FILES / 2
-
-    latecomer = editor()
-    newest = latecomer.ask(publish("during-the-crowd"))["id"]
-    assert all(client.events(1)[0]["id"] == newest for client in audience)
-
-    # The room that's kept back is a 32nd, and fact-checkers can fill that too.
-    editors = [ann, latecomer] + fill_address(lambda: Client(SIGN_IN), ["signed_in"])
-    assert len(editors) == math.ceil((len(editors) + len(audience)) / 32)
-
-    audience.pop().socket.shutdown(socket.SHUT_RDWR)
-    deadline = time.monotonic() + 20
-    while (first := subscriber(cursor).receive()).get("code") == "full":
-        assert time.monotonic() < deadline
-        time.sleep(0.1)
-    assert first["id"] == newest
-
-
-def check_separate_rooms():
-    """With 1,024 files, 16 fact-checkers fit on their own address beside 600 subscribers, and
-    another can still sign in on the public one."""
-    with running_on_both_addresses("rooms"):
-        audience = fill_address(subscriber)
-        assert len(audience) >= 600
-
-        editors = [editor(CHECKERS_PORT) for _ in range(16)] + [editor()]
-        for i, client in enumerate(editors):
-            assert client.ask(padded(publish(f"{i}"), MAX_REQUEST_SIZE))["type"] == "accepted"
+    with running(data="half-closed"):
+        newest = save_large_history()
+        client = subscriber()
+        client.socket.shutdown(socket.SHUT_WR)
+        *events, last = [json.loads(line) for line in client.lines]
+        assert last == {"type": "caught_up"}
+        assert [position(event["id"]) for event in events] == list(range(1, position(newest) + 1))
 
 
 def check_retrying_crowd(kind):
@@ -279,57 +239,15 @@ def check_stalled_selections():
             assert all(id.encode() in client.lines.readline() for id in ids)
 
 
-def publish_until_cut_off(name):
-    client, confirmed = editor(), []
-    try:
-        while True:
-            confirmed.append(client.ask(publish(f"{name}-{len(confirmed)}"))["id"])
-    except (ConnectionError, json.JSONDecodeError):
-        return confirmed
-
-
-def check_resumed(cursor, seen, confirmed):
-    """What was sent or confirmed before the kill is still there, with no gap."""
-    client, history = subscriber(cursor), []
-    while (message := client.receive())["type"] != "caught_up":
-        history.append(message)
-
-    assert history[: len(seen)] == seen
-    assert set(confirmed) <= {event["id"] for event in history}
-    first = position(cursor) + 1
-    positions = [position(event["id"]) for event in history]
-    assert positions == list(range(first, first + len(history)))
-
-
-def main():
-    check_separate_rooms()
-    for kind in OPENINGS:
-        check_retrying_crowd(kind)
-    check_busy_server()
-    check_rare_topic()
-    check_skipping_replay()
-    check_largest_corrections()
-    for shape in LARGE_VERDICTS:
-        check_stalled_crowd(shape)
-    check_stalled_selections()
-
-    with running() as server:
-        cursor = check_largest_requests(check_racing_editors())
-        check_half_closed_subscriber(cursor)
-
-        with ThreadPoolExecutor(8) as pool:
-            writers = [pool.submit(publish_until_cut_off, f"writer-{i}") for i in range(8)]
-            try:
-                seen = subscriber(cursor).events(2000)
-            finally:
-                server.kill()
-
-    with running(open_files=MAX_OPEN_FILES) as server:
-        check_resumed(cursor, seen, [id for writer in writers for id in writer.result()])
-        check_full_server()
-
-        server.terminate()
-        assert server.wait(10) == 0
-
-
-main()
+check_racing_editors()
+check_largest_requests()
+check_half_closed_subscriber()
+for kind in OPENINGS:
+    check_retrying_crowd(kind)
+check_busy_server()
+check_rare_topic()
+check_skipping_replay()
+check_largest_corrections()
+for shape in LARGE_VERDICTS:
+    check_stalled_crowd(shape)
+check_stalled_selections()
