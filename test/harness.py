@@ -198,6 +198,17 @@ def largest_selection(claims, **fields):
     return {**request, "claims": claims + [f"{i:0{size}}" for i in range(count)]}
 
 
+def ways_to_read(ids):
+    """The requests for each way that a stranger can read these events, on claims "0", "1"…"""
+    return {
+        "subscribe": [{"type": "subscribe"}],
+        "resume": [{"type": "subscribe", "cursor": ids[0]}],
+        "select": [largest_selection([f"{i}" for i in range(len(ids))])],
+        "skip": [{"type": "subscribe", "skip_withdrawn": True}],
+        "look_up": [{"type": "look_up", "claim": f"{i}"} for i in range(len(ids))],
+    }
+
+
 def large_publishes():
     """200 of the largest requests, which make 13 MB. Some have 13,000 sources, and the rest have
     the most topics."""

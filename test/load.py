@@ -89,17 +89,6 @@ def read_until_answered(crowd, client):
         return total
 
 
-def ways_to_read(ids):
-    """The requests for each way that a stranger can read these events, on claims "0", "1"…"""
-    return {
-        "subscribe": [{"type": "subscribe"}],
-        "resume": [{"type": "subscribe", "cursor": ids[0]}],
-        "select": [largest_selection([f"{i}" for i in range(len(ids))])],
-        "skip": [{"type": "subscribe", "skip_withdrawn": True}],
-        "look_up": [{"type": "look_up", "claim": f"{i}"} for i in range(len(ids))],
-    }
-
-
 def check_busy_server():
     """While 200 clients read the whole history, a fact-checker who connects doesn't wait for them.
     The wait is measured in what they're sent meanwhile, so the machine's speed doesn't matter."""
@@ -194,51 +183,6 @@ def check_largest_corrections():
         assert client.receive() == {"type": "caught_up", "cursor": id}
 
 
-# Verdicts that take far more room in memory than on the wire, far less, and about the same.
-LARGE_VERDICTS = {
-    "sources": verdict(sources=["s"] * 13_000),
-    "escapes": {**verdict(), "explanation": "\x01" * 10_800},
-    "text": {**verdict(), "explanation": "x" * 65_000},
-}
-
-
-def check_stalled_crowd(shape):
-    """A server with little memory is nearly filled by clients that ask for everything and don't
-    read. Nobody loses a connection over it, and each gets everything once it does read."""
-    with running(data=shape):
-        ann = editor()
-        requests = [{**publish(f"{i}"), "verdict": LARGE_VERDICTS[shape]} for i in range(20)]
-        ids = [ann.ask(request)["id"] for request in requests]
-
-    for way, requests in ways_to_read(ids).items():
-        with running(data=shape, settings={"STET_MEMORY": "32M"}):  # room for 64 connections
-            # At their largest, a selection and a batch are more than one connection's share.
-            crowd = [Client(*requests) for _ in range(40 if way == "select" else 60)]
-
-            # Readers take turns, so by the time that this one is done, the others have stalled.
-            assert [event["id"] for event in subscriber().events(len(ids))] == ids, way
-            assert editor().ask(publish(way))["type"] == "accepted", way
-            for client in crowd:
-                for id in ids[1:] if way == "resume" else ids:
-                    assert id.encode() in client.lines.readline(), way
-
-
-def check_stalled_selections():
-    """README.md's limit: half of the connections may be stalled subscribers with the largest
-    selections. They hold up no other subscriber."""
-    escaped = {**verdict(), "explanation": "\x01" * 10_600}
-    claims = [f"{i}" for i in range(100)]
-    with running(data="selections"):
-        ann = editor()
-        ids = [ann.ask({**publish(claim), "verdict": escaped})["id"] for claim in claims]
-
-    with running(data="selections", settings={"STET_MEMORY": "64M"}):  # room for 128 connections
-        crowd = [Client(largest_selection(claims, skip_withdrawn=True)) for _ in range(64)]
-        assert [event["id"] for event in subscriber().events(len(ids))] == ids
-        for client in crowd:
-            assert all(id.encode() in client.lines.readline() for id in ids)
-
-
 check_racing_editors()
 check_largest_requests()
 check_half_closed_subscriber()
@@ -248,6 +192,3 @@ check_busy_server()
 check_rare_topic()
 check_skipping_replay()
 check_largest_corrections()
-for shape in LARGE_VERDICTS:
-    check_stalled_crowd(shape)
-check_stalled_selections()
