@@ -51,7 +51,7 @@ data Options is cli.Cli {
 fn run_listeners(options: Options, tokens: config.Tokens, limits: listener.Options) {
   room = limits.effective_max_connections()
   checkers_address = options.checkers_listen else {
-    with Seats = seats.Hall(room) {
+    with Seats = seats.for_connections(room) {
       listen(options.listen, :anyone, tokens, limits, port => announce(options.listen, port))
     }
 
@@ -68,7 +68,7 @@ fn run_listeners(options: Options, tokens: config.Tokens, limits: listener.Optio
   }
 
   // The public address opens second, and prints both lines, so either one means that both are open.
-  with Seats = seats.Hall(room - checkers_room), Opened = queue.Queue<Int>.new(1) {
+  with Seats = seats.for_connections(room - checkers_room), Opened = queue.Queue<Int>.new(1) {
     _ = tasks.all(
       () => {
         // Wrong tokens are counted apart, so those on the public address lock nobody out of this.

@@ -6,6 +6,7 @@ import server/marks
 import server/slots
 import server/store
 import ./history { History, database }
+import ./places { Places }
 
 // A read can take over a megabyte, and reads pile up while they wait for the disk. This many fit in
 // a small server's memory, and one slow read still delays no other.
@@ -25,27 +26,19 @@ fn wait_for_turn() -> Turn {
   slots.run_when_free("reads", () => 1, forever, () => {
     _ = tasks.sleep(0s)
     _ = read_ended.wait_until(() => Turns.has_room())
-    Turns.begin()
-  }) else Turns.begin()
+    begin_turn()
+  }) else begin_turn()
 }
 
-shared port Turns = OpenReads { has_room, begin, end }
-default Turns = OpenReads {}
-
-type OpenReads { ids: Set<Int> = Set(), last_id: Int = 0 }
+shared port Turns = Places { has_room, occupy, release }
+default Turns = Places(max_open_reads)
 
 // It ends when it's dropped, however the read ends.
-unique type Turn { id: Int } cleanup Turns.end(id)
+unique type Turn { id: Int } cleanup end_turn(id)
 
-fn OpenReads.has_room(self) -> Bool { @ids.size < max_open_reads }
+fn begin_turn() -> Turn { Turn { id: Turns.occupy() } }
 
-fn OpenReads.begin(edit self) -> Turn {
-  @last_id += 1
-  @ids.add(@last_id)
-  Turn { id: @last_id }
-}
-
-fn OpenReads.end(edit self, id: Int) {
-  @ids.swap_remove(id)
+fn end_turn(id: Int) {
+  Turns.release(id)
   read_ended.wake_all()
 }

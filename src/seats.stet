@@ -1,9 +1,8 @@
 // A client with no token needs a seat to be served, and there are fewer seats than connections. So
 // however many such clients stay, there's room for a fact-checker to come and correct a verdict.
+import ./places { Places }
 
-pub shared port Seats = Hall { take_seat, release }
-
-pub type Hall { capacity: Int, taken: Set<Int> = Set(), last_id: Int = 0 }
+pub shared port Seats = Places { has_room, occupy, release }
 
 // It's given back when it's dropped, however the connection ends.
 pub unique type Seat { id: Int } cleanup Seats.release(id)
@@ -12,15 +11,10 @@ pub unique type Seat { id: Int } cleanup Seats.release(id)
 // listener keeps for addresses with few connections, which newsrooms should still be able to use.
 pub fn checkers_share(connections: Int) -> Int { connections.ceil_div(32) }
 
-pub fn Hall.new(max_connections: Int) -> Hall {
-  Hall { capacity: max_connections - checkers_share(max_connections) }
+pub fn for_connections(max_connections: Int) -> Places {
+  Places(max_connections - checkers_share(max_connections))
 }
 
-fn Hall.take_seat(edit self) -> Seat? {
-  if @taken.size >= @capacity { return none }
-  @last_id += 1
-  @taken.add(@last_id)
-  Seat { id: @last_id }
+pub fn take_seat() -> Seat? {
+  if Seats.has_room() { Seat { id: Seats.occupy() } } else { none }
 }
-
-fn Hall.release(edit self, id: Int) { @taken.swap_remove(id) }

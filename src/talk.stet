@@ -14,7 +14,7 @@ import ./feed { Subscription }
 import ./history { database, History, Refusal }
 import ./protocol { Accepted, Code, Message, Problem, Request, SignedIn }
 import ./reads
-import ./seats { Seat, Seats }
+import ./seats { Seat }
 
 pub const options: listener.Options = listener.Options {
   idle_timeout: 5m,
@@ -108,7 +108,7 @@ fn read_request(edit connection: listener.Connection) -> Request {
 fn admit(request: Request, audience: Audience, checker: Checker?, edit seat: Seat?) -> Code? {
   if request is :sign_in(_) or checker is not none or seat is not none { return none }
   if audience is :checkers { return :not_signed_in }
-  seat = Seats.take_seat()
+  seat = seats.take_seat()
   if seat is none { :full } else { none }
 }
 
@@ -164,7 +164,7 @@ spec fn was_sent(message: Message) -> Bool {
 }
 
 spec fn is_admitted(audience: Audience) -> Bool {
-  access.sign_in returned _ or (audience is :anyone and Seats.take_seat returned some(_))
+  access.sign_in returned _ or (audience is :anyone and seats.take_seat returned some(_))
 }
 
 spec fn was_requested(request: Request) -> Bool {
