@@ -15,8 +15,9 @@ import server/saved_state
 import server/saved_state_disk
 import server/store
 import ./history { History, database }
-import ./open_files
+import ./places { Places }
 import ./reads
+import ./room
 import ./seats { Seats }
 import ./talk { Audience }
 
@@ -49,9 +50,9 @@ data Options is cli.Cli {
 }
 
 fn run_listeners(options: Options, tokens: config.Tokens, limits: listener.Options) {
-  room = limits.effective_max_connections()
+  shares = room.share_out(limits, has_checkers_address: options.checkers_listen is not none)
   checkers_address = options.checkers_listen else {
-    with Seats = seats.for_connections(room) {
+    with Seats = Places(shares.seats) {
       listen(options.listen, :anyone, tokens, limits, port => announce(options.listen, port))
     }
 
@@ -59,16 +60,15 @@ fn run_listeners(options: Options, tokens: config.Tokens, limits: listener.Optio
   }
 
   // The public listener is given what this one leaves of the process's files and memory.
-  checkers_room = seats.checkers_share(room)
   checkers_limits = listener.Options {
     ..limits,
-    max_connections: checkers_room,
+    max_connections: shares.checkers_address,
     // A crowd can overload the core, and fact-checkers mustn't be turned away for it.
     accept_queue_timeout: forever,
   }
 
   // The public address opens second, and prints both lines, so either one means that both are open.
-  with Seats = seats.for_connections(room - checkers_room), Opened = queue.Queue<Int>.new(1) {
+  with Seats = Places(shares.seats), Opened = queue.Queue<Int>.new(1) {
     _ = tasks.all(
       () => {
         // Wrong tokens are counted apart, so those on the public address lock nobody out of this.
@@ -134,12 +134,12 @@ fn run(
   options = cli.read<Options>("verdicts")
   tokens = config.tokens_from_env("CHECKERS")
   folder: Path = options.data?.path() else "data"
-  limits = open_files.fit(wanted, folder)  // This comes first, since the store may not fit.
+  limits = room.fit(wanted, folder)  // This comes first, since the store may not fit.
   with saved_state.Store = open_store(folder) {
     database.upkeep().run(() => {
       tasks.cancel_when(
         () => run_listeners(options, tokens, limits),
-        () => open_files.keep_watch(folder, wanted.effective_max_connections()),
+        () => room.keep_watch(folder, wanted.effective_max_connections()),
       )
     })
   }
