@@ -1,4 +1,6 @@
-// What the history is made of. Each type's limits are tested as a request is read.
+// What the history is made of, and the parts of a request that go into it. A type's limits are
+// tested when a value is read, whether from a request or from the disk. So a saved type can't be
+// made stricter, and a stricter rule for new verdicts has types of its own.
 import unicode
 
 pub const max_claim_size = 256
@@ -17,11 +19,18 @@ pub type Topics = List<Topic>
   where it.size <= 8 and it.all(topic => it.count(other => other == topic) == 1),
     "must be at most 8 different topics"
 
-pub type Words = Text where not unicode.trim(it).is_empty(), "can't be blank"
-pub type Sources = List<Words> where not it.is_empty(), "needs at least one source"
+// These two are only for saved data. Older verdicts may have invisible text, and still have to be
+// read.
+pub type SavedWords = Text where not unicode.trim(it).is_empty(), "can't be just whitespace"
+pub type SavedSources = List<SavedWords> where not it.is_empty(), "needs at least one source"
 
-// A verdict as it's saved. Older ones may have invisible text, and still have to be read.
-pub data Verdict { statement: Words, rating: Words, explanation: Text = "", sources: Sources }
+// A verdict as it's saved and served.
+pub data Verdict {
+  statement: SavedWords,
+  rating: SavedWords,
+  explanation: Text = "",
+  sources: SavedSources,
+}
 
 // Whether a reader would see nothing of this text.
 fn is_blank(text: Str) -> Bool {
@@ -30,15 +39,16 @@ fn is_blank(text: Str) -> Bool {
   })
 }
 
-pub type VisibleWords = Words where not is_blank(it), "can't be blank"
-pub type VisibleSources = List<VisibleWords> where not it.is_empty(), "needs at least one source"
+// These two are for requests. Whitespace is blank, so whatever they accept can be saved.
+pub type NewWords = Text where not is_blank(it), "can't be blank"
+pub type NewSources = List<NewWords> where not it.is_empty(), "needs at least one source"
 
 // A verdict as it has to be in a publish or a correction.
 pub data NewVerdict {
-  statement: VisibleWords,
-  rating: VisibleWords,
+  statement: NewWords,
+  rating: NewWords,
   explanation: Text? = none,
-  sources: VisibleSources,
+  sources: NewSources,
 }
 
 pub fn NewVerdict.to_saved(self) -> Verdict {
@@ -47,7 +57,12 @@ pub fn NewVerdict.to_saved(self) -> Verdict {
   claim result.explanation == (@explanation else "") and result.sources == @sources
 
   NewVerdict { statement, rating, explanation, sources } = self
-  Verdict { statement, rating, explanation: explanation else "", sources }
+  Verdict {
+    statement,
+    rating,
+    explanation: explanation else "",
+    sources: sources.map(source => SavedWords(source)),
+  }
 }
 
 pub spec fn Verdict.is_filled_in(self) -> Bool {
@@ -96,6 +111,14 @@ pub fn Event.replacement(self) -> EventId? {
   if @body is :tombstone(tombstone) { tombstone.replaced_by } else { none }
 }
 
+// An event's id, time and field names take about this much, however short its text is. So a batch
+// of tiny events has a limit too.
+const event_overhead = 128
+
+// In memory, each topic or source takes about this much beside its bytes, for its size, pointer and
+// allocation. Without it, thousands of one-letter sources would weigh almost nothing.
+const list_item_overhead = 32
+
 // Roughly how many bytes the event takes, in memory or on the wire, whichever is more.
 pub fn Event.weight(self) -> Int {
   body_weight = match @body {
@@ -103,18 +126,18 @@ pub fn Event.weight(self) -> Int {
     :tombstone(tombstone) => weight_of(tombstone.reason)
   }
 
-  128
+  event_overhead
     + weight_of(@claim_id)
     + weight_of(@stamp.by)
     + body_weight
-    + @topics.sum(topic => topic.size + 32)
+    + @topics.sum(topic => topic.size + list_item_overhead)
 }
 
 fn Verdict.weight(self) -> Int {
   weight_of(@statement)
     + weight_of(@rating)
     + weight_of(@explanation)
-    + @sources.sum(source => weight_of(source) + 32)
+    + @sources.sum(source => weight_of(source) + list_item_overhead)
 }
 
 // A byte that JSON escapes is sent as up to six.
