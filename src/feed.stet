@@ -10,7 +10,7 @@ import ./history { History, database }
 import ./pacing { Pacer }
 import ./protocol { Message, Problem, Progress }
 import ./reads
-import ./selection { Filter, SkipRange, Selection }
+import ./selection { Filter, Selection, SkipRange }
 
 // A subscriber that stops reading holds this much in memory, and one more change. Events that are
 // passed over count too, so that a search for a rare topic takes turns like any other read.
@@ -28,10 +28,9 @@ pub fn follow(edit connection: listener.Connection, take subscription: Subscript
     }
   }
 
-  // The claims of `stream` cover every call of these.
-  claim never uses send_events except [stream]
-  claim never uses send_searching except [stream]
-  claim never uses send_caught_up except [stream]
+  // All that the subscriber is sent comes from `stream`, apart from an error at the end.
+  claim never uses network.io except [stream, send_farewell, listener.Connection.flush]
+  claim before send_farewell(_, message) { message is :error(_) }
 
   Subscription { cursor, selection, skips_withdrawn } = take subscription
 
@@ -45,7 +44,7 @@ pub fn follow(edit connection: listener.Connection, take subscription: Subscript
     protocol.problem(:unavailable)
   }
 
-  connection.send(farewell.line())
+  send_farewell(edit connection, farewell)
 }
 
 // If the server ends the subscription, this returns the message that says why.
@@ -285,6 +284,12 @@ fn send_searching(edit connection: listener.Connection, reached: EventId?) {
   }
 
   send_now(edit connection, Message.searching(Progress { cursor: reached }).line())
+}
+
+fn send_farewell(edit connection: listener.Connection, message: Message) {
+  claim before listener.Connection.send(_, bytes) { bytes == message.line().bytes }
+
+  connection.send(message.line())
 }
 
 // The listener would hold these lines back if the subscriber had sent more than its request.
