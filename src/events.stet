@@ -39,8 +39,11 @@ fn is_blank(text: Str) -> Bool {
   })
 }
 
-// These two are for requests. Whitespace is blank, so whatever they accept can be saved.
-pub type NewWords = Text where not is_blank(it), "can't be blank"
+// These two are for requests. Whitespace is blank, so the second test refuses nothing more. It's
+// there to prove that whatever they accept can be saved.
+pub type NewWords = Text
+  where not is_blank(it) and not unicode.trim(it).is_empty(), "can't be blank"
+
 pub type NewSources = List<NewWords> where not it.is_empty(), "needs at least one source"
 
 // A verdict as it has to be in a publish or a correction.

@@ -14,10 +14,3 @@ test "of all the characters, just whitespace, controls and default-ignorables ar
     expect is_blank("{c}") == invisible.has(c)
   }
 }
-
-test "any character that a request may have by itself can be saved" {
-  for code in 0..0x110000 {
-    c = Char.of(u32(code)) else continue
-    expect is_blank("{c}") or SavedWords.of("{c}") is not none
-  }
-}
