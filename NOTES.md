@@ -19,8 +19,8 @@
 6. Only a fact-checker can change what newsrooms show, and every verdict has a source. No new
    verdict has a blank statement, rating or source.
 7. Somebody else's slow connection doesn't hold up mine, and their search of a long history doesn't
-   hold up my changes. A search does delay live events and look-ups for its own IP address, which
-   behind a proxy is everybody's, but only by one batch at each turn.
+   hold up my changes. Searches do delay live events and look-ups from the same IP address, which
+   behind a proxy is everybody's.
 8. Whatever crowd is on the public address, I can get in on the fact-checkers' address and correct
    or retract a verdict. Within README.md's limits, that holds however long the history is.
 9. A subscriber that has gone doesn't keep me out for more than 15 seconds.

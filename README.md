@@ -1,84 +1,71 @@
 # Claim revision subscription server
-A TCP server that streams fact-check verdicts and their corrections to newsrooms. A subscriber
-resumes from a saved cursor, and a verdict is always withdrawn before it's replaced. A newsroom can
-take the whole feed, or follow just some topics and claims, and can catch up without the verdicts that
-have been withdrawn.
+Newsrooms that display fact checks need to hear when a verdict changes. Fact-checkers publish, correct
+and retract their verdicts on this TCP server, and it streams each change to the newsrooms that
+subscribe. A newsroom that loses its connection resumes from a saved cursor, and is always told that a
+verdict is withdrawn before it's given the replacement. It can take the whole feed, or follow just some
+topics and claims, and can catch up without the verdicts that have been withdrawn.
 
-## Running it
-    stet build
-    CHECKERS=ann:use-a-long-random-token tmp/main --listen 127.0.0.1:9000 --data data
+## Trying it
+Build the server, and start it on a new folder. `CHECKERS` gives each fact-checker a name and a token.
 
-`CHECKERS` lists the fact-checkers, as `name:token` pairs between commas. There's no TLS, so beyond
-a trusted network, put a TLS proxy in front. In another bash shell, publish a verdict and follow
-the feed:
+```bash
+stet build
+CHECKERS=ann:use-a-long-random-token tmp/main --listen 127.0.0.1:9000 --data data
+```
 
-    exec 3<>/dev/tcp/127.0.0.1/9000
-    echo '{"type":"sign_in","token":"use-a-long-random-token"}' >&3
-    echo '{"type":"publish","claim":"crime-doubled","verdict":{"statement":"Crime has doubled","rating":"false","sources":["https://example.org/figures"]}}' >&3
-    echo '{"type":"subscribe"}' >&3
-    cat <&3
+Run the rest in one other bash shell, with no pause of over 5 minutes. What comes back is shown after
+each step, though your ids and times will differ. First sign in as Ann, **publish** a verdict, and
+keep its id:
 
-- After the first start, set `DATA_THERE=1`. Without it, a mistyped `--data` begins an empty history,
-  and every newsroom is told to drop what it holds.
-- Allow the server **1,024 open files, plus 5 for each file in `data/store`** (`ulimit -Hn`), and
-  count those that it will gain before its next start. See below.
-- Stop the server before you copy its folder. A copy made while it's being written may not start.
-- Once a verdict has topics, a build from before topics won't start on that folder.
-- Stalled subscribers with the largest selections can safely take **half** of the connections that
-  fit in memory, even if stalled subscribers to the whole feed have all the other places. That's one
-  for each MB of the limit (`STET_MEMORY`), if it's at least 64 MB. The server allows 256 KB for each
-  connection, but one of these takes up to about 300 KB, and one without a selection 125 KB. With
-  more of them, any reader may be disconnected for want of memory, and has to resume.
+```bash
+exec 3<>/dev/tcp/127.0.0.1/9000
+ask() { echo "$1" >&3; read -r reply <&3; echo "$reply"; }
+ask '{"type":"sign_in","token":"use-a-long-random-token"}'
+ask '{"type":"publish","claim":"crime-doubled","verdict":{"statement":"Crime has doubled","rating":"false","sources":["https://example.org/2025"]}}'
+id=$(echo "$reply" | cut -d '"' -f 8)
+```
+```json
+{"type":"signed_in","name":"ann"}
+{"type":"accepted","id":"1-15f69f91"}
+```
 
-### Open files
-The server keeps every file of its history open. It gains up to about one for each 2 MB that's
-published if it has 32 MB of memory, and one for each 40 MB if it has no limit. So 3 GB of large
-verdicts, saved with 32 MB, make about 920 files, and call for a limit of 5,624. Within the rule
-above, changes are accepted and fact-checkers get in on their own address, however full the public
-one is.
-- Started with fewer, the server admits fewer connections so that this still holds. If that would be
-  under 64, it exits with 2, and says to raise the limit on open files.
-- It logs the same advice once its history leaves too little room for the usual number of
-  connections, which is before a change fails, and then every hour. Restart it with a higher limit.
-- A short history, of up to 32 files, never takes room from connections, and 1,024 is enough for it.
-  With less, a flood of connections can leave the store with none, and changes then stall or get
-  `unavailable`.
+A newsroom **subscribes,** gets that verdict and disconnects. The verdict's id is now its cursor.
 
-### Importing many verdicts
-Changes never wait for subscribers, and each subscriber goes through every event in order, even those
-that it doesn't select. So an import at full speed can leave them all minutes behind, and a
-retraction then arrives that late. For one to arrive **within 2 seconds,** keep all the editors
-together to this:
+```bash
+exec 4<>/dev/tcp/127.0.0.1/9000
+echo '{"type":"subscribe"}' >&4
+head -n 2 <&4
+exec 4>&-
+```
+```json
+{"type":"verdict","id":"1-15f69f91","claim":"crime-doubled","by":"ann","at":"2027-01-07T10:00:00.000Z","verdict":{"statement":"Crime has doubled","rating":"false","explanation":"","sources":["https://example.org/2025"]}}
+{"type":"caught_up"}
+```
 
-| Subscribers, at most | Verdicts of up to 1 KB, each second | The retraction took |
-|-:|-:|-:|
-| 60 | 1,000 | 0.01 s |
-| 600 | 100 | 0.01 s |
-| 3,000 | 20 | 0.08 s |
-| 10,000 | 5 | 0.28 s |
+While the newsroom is away, Ann **corrects** the verdict, naming the one that she replaces:
 
-Count a larger verdict once for each KB, and a correction as two. These were measured after 10
-seconds of importing verdicts with one source, for subscribers that had caught up and followed
-either an unused topic or the whole feed. Four times these rates still kept up, and twelve times
-left subscribers up to 14 seconds behind. To measure your own machine, run slow/importing.py.
+```bash
+ask '{"type":"correct","replaces":"'$id'","reason":"new figures","verdict":{"statement":"Crime has doubled","rating":"misleading","sources":["https://example.org/2026"]}}'
+```
+```json
+{"type":"accepted","id":"3-8c02d7e4"}
+```
 
-### An address for fact-checkers
-With only one address, a crowd can still get a fact-checker's sign-in refused with `full`, since a
-new connection could be anybody's. Newsrooms that keep retrying at a full server are enough. So if
-strangers can reach the server, or it may fill up, give fact-checkers their own address:
+The newsroom **resumes** from its cursor. It gets a tombstone, which says that the first verdict no
+longer stands, and then the replacement. Any later events would follow as they happen.
 
-    tmp/main --listen 0.0.0.0:9000 --checkers-listen 127.0.0.1:9001
+```bash
+exec 4<>/dev/tcp/127.0.0.1/9000
+echo '{"type":"subscribe","cursor":"'$id'"}' >&4
+head -n 3 <&4
+```
+```json
+{"type":"tombstone","id":"2-8c02d7e4","claim":"crime-doubled","by":"ann","at":"2027-01-07T10:01:00.000Z","withdraws":"1-15f69f91","reason":"new figures","replaced_by":"3-8c02d7e4"}
+{"type":"verdict","id":"3-8c02d7e4","claim":"crime-doubled","by":"ann","at":"2027-01-07T10:01:00.000Z","replaces":"1-15f69f91","verdict":{"statement":"Crime has doubled","rating":"misleading","explanation":"","sources":["https://example.org/2026"]}}
+{"type":"caught_up"}
+```
 
-- Keep it private, since a crowd that can reach it can fill it too.
-- It has the same protocol, tokens, history and time limits. But until a connection there has signed
-  in, any well-formed request other than `sign_in` gets `not_signed_in`, and is closed.
-- It has its own room. With 1,024 open files, 22 fact-checkers fit there, beside 660 subscribers on
-  the public address. Fact-checkers can still sign in on that one too.
-- Both addresses share one core, so a crowd can still slow a fact-checker down. With 10,000 strangers
-  sending the largest requests at once, signing in and correcting took up to a few seconds.
-- Once both are open, the server prints `listening on HOST:PORT` and then
-  `fact-checkers on HOST:PORT`. If it can't listen on one of them, it exits with 1. A shutdown ends
-  both within the same 4 seconds.
+Before you run it for real, read [Operating the server](#operating-the-server).
 
 ## The protocol
 Each message is one line of JSON, with a `type`. A request has at most 65,536 bytes, and replies come
@@ -190,7 +177,9 @@ and anything else but `true` gets `bad_request`.
 - `searching` and `caught_up` have a `cursor`, and are timed, as they are with a selection. What's
   left out counts as passed over.
 
-## What's proved
+## What's proved, and what's only tested
+`stet prove` checks the proved rules for every input. `stet test --scripts` runs the tests.
+
 **The saved history.** These hold after every change, even a kind of change that's added later:
 - An event is never changed or removed, and events are numbered with no gaps.
 - Between any two verdicts on one claim, there's a tombstone for the first.
@@ -255,38 +244,136 @@ server built from nothing, since startup doesn't check the rules against the fil
 from before topics reads as one with no topics is only tested. They don't say that a request never
 panics or hangs.
 
-**Checked as it runs:** the limits on a request's size and fields, such as that a verdict has a
-source, and once more that a change leaves the old events alone.
+**Checked as it runs.** The server checks the limits on each request's size and fields, such as that a
+verdict has a source. It also checks once more that each change leaves the old events alone.
 
-**Only tested,** beside what's named above:
+**Only tested.** Beside what's named above, these rules have tests and no proofs:
 - Simultaneous changes take turns, whichever addresses they come from, and each editor is told the
   truth even if the disk fails.
 - Confirmed events survive a crash, a power failure, a full disk or a failed sync, and none is sent
   before it's on disk. The server won't start on a log whose middle is damaged, or on a folder that's
-  in use. Damage to an older event is only found when it's read: a subscriber gets `unavailable`
-  there each time, and can't go past it until the folder is restored.
+  in use. For other damage, see [Known limits](#known-limits).
 - After a restore from a copy of the stopped server's folder, the lost events' cursors are refused.
 - A slow or stalled client holds up nobody, and a server that's full of them has memory enough,
-  within the limit on the largest selections above.
-- Searches for a rare topic, and replays that skip withdrawn verdicts, hold up no sign-in, correction
-  or live event.
+  within the limit under [Memory](#memory).
+- Searches for a rare topic, and replays that skip withdrawn verdicts, hold up no sign-in or
+  correction. They do delay live events and look-ups from the same IP address. Behind 20 of them, a
+  live event arrives within a second.
 - A fact-checker gets in on their own address past a crowd on the public one, and on the public one
   when it's full of subscribers who stay, or busy with hundreds of replays.
 - A subscriber that has gone gives up its place and its search within 15 seconds. Outside a search,
   that takes up to two turns at reading, so it's tested with waits of up to 4 seconds for each.
-- The rule on open files, and what happens with fewer. Its numbers come from measuring the store and
-  the listener, on histories of up to 3 GB.
-- The time limits, shutdown, and the limit on wrong tokens.
+- The server works within the rule under [Open files](#open-files), and does as that says with fewer.
+  The rule's numbers come from measuring the store and the listener, on histories of up to 3 GB.
+- The time limits, the 4 seconds for a shutdown and the limit on wrong tokens are kept.
 - A token isn't saved or logged, and a refusal doesn't depend on the real tokens. How long a refusal
   takes isn't tested.
 
+## Operating the server
+- `CHECKERS` lists the fact-checkers, as `name:token` pairs between commas. There's no TLS, so beyond
+  a trusted network, put a TLS proxy in front.
+- The history is kept forever, in the folder that `--data` names. After the first start, set
+  `DATA_THERE=1`. Without it, a mistyped `--data` begins an empty history, and every newsroom is told
+  to drop what it holds.
+- SIGTERM stops the server within 4 seconds, on both its addresses if it has two.
+- Stop the server before you copy its folder. A copy made while it's being written may not start.
+- Once a verdict has topics, a build from before topics won't start on that folder.
+
+| Exit code | Meaning |
+|-:|-|
+| 0 | It was told to stop. |
+| 1 | It can't listen on one of its addresses, or has failed in some other way. |
+| 2 | A setting is bad, it has too few open files, or `DATA_THERE=1` is set and there's no history. |
+| 3 | Another server is using the folder. |
+| 4 | The history is damaged. |
+
+### An address for fact-checkers
+With only one address, a crowd can still get a fact-checker's sign-in refused with `full`, since a
+new connection could be anybody's. Newsrooms that keep retrying at a full server are enough. So if
+strangers can reach the server, or it may fill up, give fact-checkers their own address:
+
+    tmp/main --listen 0.0.0.0:9000 --checkers-listen 127.0.0.1:9001
+
+- Keep it private, since a crowd that can reach it can fill it too.
+- It has the same protocol, tokens, history and time limits. But until a connection there has signed
+  in, any well-formed request other than `sign_in` gets `not_signed_in`, and is closed.
+- It has its own room. With 1,024 open files, 22 fact-checkers fit there, beside 660 subscribers on
+  the public address. Fact-checkers can still sign in on that one too.
+- Both addresses share one core, so a crowd can still slow a fact-checker down. With 10,000 strangers
+  sending the largest requests at once, signing in and correcting took up to a few seconds.
+- Once both are open, the server prints `listening on HOST:PORT` and then
+  `fact-checkers on HOST:PORT`.
+
+### Open files
+Allow the server **1,024 open files, plus 5 for each file in `data/store`** (`ulimit -Hn`), and count
+those that it will gain before its next start.
+
+The server keeps every file of its history open. It gains up to about one for each 2 MB that's
+published if it has 32 MB of memory, and one for each 40 MB if it has no limit. So 3 GB of large
+verdicts, saved with 32 MB, make about 920 files, and call for a limit of 5,624. Within that rule,
+changes are accepted and fact-checkers get in on their own address, however full the public one is.
+- Started with fewer, the server admits fewer connections so that this still holds. If that would be
+  under 64, it exits with 2, and says to raise the limit on open files.
+- It logs the same advice once its history leaves too little room for the usual number of
+  connections, which is before a change fails, and then every hour. Restart it with a higher limit.
+- A short history, of up to 32 files, never takes room from connections, and 1,024 is enough for it.
+  With less, the server only logs the advice. A flood of connections can then leave the store with no
+  files, and changes stall or get `unavailable`.
+
+### Memory
+`STET_MEMORY` sets the server's limit, as in `STET_MEMORY=64M`. Stalled subscribers with the largest
+selections can safely take **half** of the connections that fit in memory, even if stalled subscribers
+to the whole feed have all the other places. That's one for each MB of the limit, if it's at least
+64 MB. The server allows 256 KB for each connection, but one of these takes up to about 300 KB, and
+one without a selection 125 KB. With more of them, any reader may be disconnected for want of memory,
+and has to resume.
+
+### Importing many verdicts
+Changes never wait for subscribers, and each subscriber goes through every event in order, even those
+that it doesn't select. So an import at full speed can leave them all minutes behind, and a
+retraction then arrives that late. For one to arrive **within 2 seconds,** keep all the editors
+together to this:
+
+| Subscribers, at most | Verdicts of up to 1 KB, each second | The retraction took |
+|-:|-:|-:|
+| 60 | 1,000 | 0.01 s |
+| 600 | 100 | 0.01 s |
+| 3,000 | 20 | 0.08 s |
+| 10,000 | 5 | 0.28 s |
+
+Count a larger verdict once for each KB, and a correction as two. These were measured after 10
+seconds of importing verdicts with one source, for subscribers that had caught up and followed
+either an unused topic or the whole feed. Four times these rates still kept up, and twelve times
+left subscribers up to 14 seconds behind. To measure your own machine, run slow/importing.py.
+
+### Known limits
+- After a crash, damage to the end of the log can lose confirmed events, and so bring back a retracted
+  verdict. The server starts, and only logs it.
+- Damage to an older event is only found when it's read. A subscriber gets `unavailable` there each
+  time, and can't go past it until the folder is restored. Changes are still accepted meanwhile, so a
+  fact-checker gets no sign of it.
+- Searches delay live events and look-ups from the same IP address, which behind a proxy is
+  everybody's. The delay was 0.07 seconds behind 660 searches, and 0.35 seconds behind 3,000.
+- After a restore, a newsroom whose cursor is still accepted can lack a verdict that `skip_withdrawn`
+  spared it. That happens if the verdict is in the backup, and its withdrawal isn't.
+- With 32 MB of memory, importing the largest verdicts at full speed can disconnect an editor. Nothing
+  that was confirmed is lost.
+
 ## How it's built
-In src/, **history.stet** has the saved tables and the rules for changing them, and
-**history_spec.stet** the terms for their proofs. **events.stet** has the data, and
-**protocol.stet** its JSON. **selection.stet** says which events a subscriber asks for. **talk.stet**
-answers requests, **feed.stet** serves a subscriber, and **access.stet** checks tokens.
-**seats.stet** keeps room for fact-checkers, **open_files.stet** keeps files for the store, and
-**reads.stet** makes readers take turns.
-**main.stet** opens the addresses. The tests there run the real main on a simulated network and
-disk, and the scripts in test/ run the built server. Those in slow/ take minutes, so run them by
-hand, in an empty folder, with the program's path in `PROGRAM` and a free port in `PORT`.
+The program is in src/:
+- **main.stet** starts the server and opens its addresses.
+- **talk.stet** answers requests, and **access.stet** checks tokens.
+- **feed.stet** serves a subscriber. **selection.stet** says which events it asks for, and
+  **pacing.stet** says when it's due a `searching` or a `caught_up`.
+- **history.stet** has the saved tables and the rules for changing them, and **history_spec.stet** has
+  the terms for their proofs. **events.stet** has the data, and **protocol.stet** has its JSON.
+- **room.stet** works out how many connections fit, and who may have them. **seats.stet** gives
+  strangers their seats, and **reads.stet** makes readers take turns. Both count with **places.stet**.
+
+Most of the .tests files there hold the scenes on one subject, which run the real server on a simulated
+network and disk. They share **scenes.tests** and **client.tests**. **model.tests** compares the server
+with a plain model.
+
+The scripts in test/ run the built server, with the client and launcher in **harness.py**. One of them
+runs this page's example. Those in slow/ take minutes, so run them by hand, in an empty folder, with
+the program's path in `PROGRAM` and a free port in `PORT`.
